@@ -1,0 +1,17 @@
+# Notes
+
+## Open questions
+- **Is this the model that the engineers mean?** SPEC.md only says "simple". Here tasks are
+  preemptive and independent, a late input is release jitter, and a deadline is no longer than its
+  period. There are no locks, offsets or switching costs. A file that asks for more is refused.
+- **Should a ranking that already passes be left alone?** The command prefers the ranking with the
+  largest margin, so it may reorder a set that the old rule passed.
+- **Are 32 bits of microseconds (71 minutes) enough?** That's what the old module was written with.
+
+## Rules that must always hold
+1. Every task gets a priority, and no two tasks get the same one.
+2. If a ranking is accepted, every task meets its deadline in the model, however late within its
+   jitter each input arrives.
+3. A task set that passed with the old ranking still passes.
+4. If a simulated response is longer than its calculated bound, the result is rejected.
+5. If every execution time grows by the reported margin, every deadline is still met.
