@@ -1,0 +1,68 @@
+// These tests call the real C module.
+import random
+import ./plain
+import ./samples { late_input, longest, small_set, task }
+
+test "a textbook set has its known responses" {
+  expect Legacy.response_times([task("a", 7, 3), task("b", 12, 3), task("c", 20, 5)]) == [3, 6, 20]
+}
+
+test "a late input delays its own task, and bunches up the jobs that others wait for" {
+  expect Legacy.response_times(late_input()) == [3, none]
+  expect Legacy.response_times([task("a", 10, 3, jitter: 6), task("b", 20, 2)]) == [9, 8]
+}
+
+test "a response may equal the deadline" {
+  expect Legacy.response_time(task("a", 10, 4, deadline: 7, jitter: 3), []) == 7
+  expect Legacy.response_time(task("a", 10, 4, deadline: 7, jitter: each(4, 7, 30)), []) is none
+}
+
+test "the longest times don't overflow" {
+  huge = task("huge", longest, longest)
+  expect Legacy.response_times([huge, huge, huge]) == [longest, none, none]
+  expect Legacy.response_time(task("a", longest, 1), [task("b", 1, longest, jitter: longest)])
+    is none
+  expect Legacy.response_time(task("a", longest, 1), [task("b", longest, 9, jitter: longest)]) == 19
+}
+
+test "a full processor is noticed without counting up to the deadline" {
+  thirds = [task("a", 3, 1), task("b", 3, 1), task("c", 3, 1)]
+  expect Legacy.response_time(task("d", longest - each(0..3), 1), thirds) is none
+}
+
+test "the bounds are the plain processor's worst responses" (seed: u32) {
+  ranking = small_set(seed)
+  bounds = Legacy.response_times(ranking)
+  for position, expected in plain.bounds(ranking) {
+    expect bounds[position] == expected
+    expect Legacy.response_time(ranking[position], ranking[..position]) == expected
+  }
+}
+
+test "no other timing of periods and inputs beats a bound" (seed: u32, arrivals: u32) {
+  ranking = small_set(seed)
+  var starts = random.new(arrivals), delays = random.new(~arrivals)
+  run = plain.run(
+    ranking,
+    400,
+    task => starts.below(task.period),
+    (task, _) => {
+      [0, Int(task.jitter), delays.below(task.jitter + 1)][delays.below(3)]
+    },
+  )
+
+  for position, bound in Legacy.response_times(ranking) {
+    if bound is some(limit) {
+      expect run.responses[position].all(response => response <= limit)
+    }
+  }
+}
+
+test "the old rule ranks by period, and leaves ties in order" (seed: u32) {
+  tasks = small_set(seed) + [task("first", 9, 2), task("second", 9, 1)]
+  expect Legacy.rank_by_period(tasks) == tasks.sorted_by(task => task.period)
+}
+
+test "an empty set has an empty ranking" {
+  expect Legacy.rank_by_period([]) == [] and Legacy.response_times([]) == []
+}

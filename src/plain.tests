@@ -1,0 +1,56 @@
+// A slow, obvious processor to compare with. It shares no code or formula with the program.
+import ./model { Task }
+
+data Job { position: Size, period_start: Int, ready: Int, left: Int }
+
+pub data Run {
+  running: List<Size?>,        // The position in the ranking that ran in each microsecond.
+  responses: List<List<Int>>,  // For each position, the responses of the jobs that finished.
+}
+
+// Runs one microsecond at a time. `lateness` is given a task and the start of one of its periods.
+pub fn run(
+  ranking: [Task],
+  until: Int,
+  first_start: fn(Task) -> Int,
+  lateness: fn(Task, Int) -> Int,
+) -> Run {
+  var jobs = List<Job>()
+  for position, task in ranking {
+    var period_start = first_start(task)
+    while period_start < until {
+      ready = period_start + lateness(task, period_start)
+      jobs.push(Job { position, period_start, ready, left: task.execution })
+      period_start += task.period
+    }
+  }
+
+  var outcome = Run { running: [], responses: ranking.map(_ => List<Int>()) }
+  for now in 0..until {
+    if edit jobs.first_where(job => job.ready <= now and job.left > 0) is some(job) {
+      outcome.running.push(job.position)
+      job.left -= 1
+      if job.left == 0 {
+        outcome.responses[job.position].push(now + 1 - job.period_start)
+      }
+    } else {
+      outcome.running.push(none)
+    }
+  }
+
+  outcome
+}
+
+// Every first input arrives at time 0, as late as it may, and the later ones are on time.
+pub fn worst_case(ranking: [Task], until: Int) -> Run {
+  run(ranking, until, task => -task.jitter, (_, period_start) => max(-period_start, 0))
+}
+
+// Each task's first response in the worst case, or none if that misses the deadline.
+pub fn bounds(ranking: [Task]) -> List<Int?> {
+  responses = worst_case(ranking, ranking.map(task => task.deadline).max() else 0).responses
+  List.filled_by(ranking.size, position => {
+    response = try responses[position].first()
+    if response <= ranking[position].deadline { some(response) } else { none }
+  })
+}
