@@ -32,3 +32,12 @@ pub fn small_set(seed: u32) -> List<Task> {
 
   tasks
 }
+
+pub fn to_csv(tasks: [Task]) -> Text {
+  var text = "name,period_us,execution_us,deadline_us,jitter_us\n"
+  for row in tasks {
+    text.add("{row.name},{row.period},{row.execution},{row.deadline},{row.jitter}\n")
+  }
+
+  text
+}

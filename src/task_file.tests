@@ -1,0 +1,50 @@
+import ./samples { longest, small_set, task, to_csv }
+
+const header = "name,period_us,execution_us,deadline_us,jitter_us\n"
+
+test "what's written reads back" (seed: u32) {
+  expect parse(to_csv(small_set(seed))) == small_set(seed)
+}
+
+test "columns may be reordered, padded, quoted or saved by a spreadsheet" {
+  text =
+    "\u{feff}Jitter_us, name, period_us, deadline_us, execution_us\r\n\r\n1,\"a, b\", 10, 9, 2\r\n"
+  expect parse(text) == [task("a, b", 10, 2, deadline: 9, jitter: 1)]
+}
+
+test "a missing, misspelled or extra column is refused" {
+  expect parse("") fails :wrong_header
+  expect parse(
+    header.replace(",jitter_us", each("", ",jiter_us", ",jitter_us,blocking_us"))
+  ) fails :wrong_header
+}
+
+test "a time is a whole number that fits the C module" {
+  expect parse("{header}a,{longest},{longest},{longest},{longest}")
+    == [task("a", longest, longest, jitter: longest)]
+  bad = each("", "-1", "1.5", "2ms", "4294967296", "99999999999999999999")
+  expect parse("{header}a,10,1,10,{bad}") fails :bad_time(2, "jitter_us", 0)
+}
+
+test "only the jitter may be 0" {
+  expect parse("{header}a,0,1,10,0") fails :bad_time(2, "period_us", 1)
+  expect parse("{header}a,10,0,10,0") fails :bad_time(2, "execution_us", 1)
+  expect parse("{header}a,10,1,0,0") fails :bad_time(2, "deadline_us", 1)
+}
+
+test "a name is printable, and belongs to one task" {
+  expect parse("{header}{each(" ", "a\x1b[2J", "\"a\nb\"")},10,1,10,0") fails :bad_name(2)
+  expect parse("{header}a,10,1,10,0\n a ,20,1,20,0") fails :repeated_name(3, "a")
+}
+
+expect parse("{header}a,10,1,11,0") fails :deadline_after_period(2)
+expect parse("{header}a,10,1") fails :not_csv(_)
+expect parse(header) fails :no_tasks
+expect parse([0xff]) fails :not_utf8
+
+test "a damaged file is read or refused, without a panic" (position: u16, byte: u8?) {
+  var bytes = concat([header, "\"a\",10,1,9,2\nb,20,3,20,0\n"])
+  at = Int(position) % bytes.size
+  if byte is some(damage) { bytes[at] = damage } else { bytes.truncate(at) }
+  _ = parse(bytes) catch problem { expect not problem.message().is_empty() }
+}
