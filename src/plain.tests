@@ -54,3 +54,15 @@ pub fn bounds(ranking: [Task]) -> List<Int?> {
     if response <= ranking[position].deadline { some(response) } else { none }
   })
 }
+
+pub fn passes(ranking: [Task]) -> Bool { bounds(ranking).all(bound => bound is not none) }
+
+pub fn every_ranking(tasks: [Task]) -> List<List<Task>> {
+  first = tasks.first() else return [[]]
+  var rankings = List<List<Task>>()
+  for rest in every_ranking(tasks[1..]) {
+    for at in 0..=rest.size { rankings.push(rest[..at] + [first] + rest[at..]) }
+  }
+
+  rankings
+}

@@ -15,7 +15,9 @@ pub fn task(
 }
 
 // The old rule puts "late" second, where it misses. It passes if it goes first.
-pub fn late_input() -> List<Task> { [task("fast", 10, 3), task("late", 20, 4, jitter: 14)] }
+pub fn late_input() -> List<Task> {
+  [task("fast", 10, 3), task("late", 20, 4, deadline: 16, jitter: 10)]
+}
 
 // A few small tasks, with loads such that some sets pass, some fail and some depend on the ranking.
 // Now and then an input is more than a period late.

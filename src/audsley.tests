@@ -1,0 +1,34 @@
+import ./plain
+import ./samples { late_input, small_set, task }
+
+test "a task whose input is late goes above one with a shorter period" {
+  expect search(late_input()) == :ranked(late_input().reversed())
+}
+
+test "tasks that tie keep their order" {
+  tasks = [task("b", 10, 1), task("c", 10, 2), task("a", 12, 1, jitter: 2)]
+  expect search(tasks) == :ranked(tasks)
+}
+
+test "only the tasks that couldn't be placed are blamed" {
+  rivals = [task("a", 100, 3, deadline: 5), task("b", 100, 3, deadline: 5)]
+  expect search(rivals + [task("easy", 100, 1)]) == :stuck(rivals)
+}
+
+test "if the analysis refuses the preferred task, the next one is tried" {
+  tasks = [task("a", 10, 1), task("b", 20, 1)]
+  Legacy.response_time.answer_next(none)
+  expect search(tasks) == :ranked(tasks.reversed())
+}
+
+test "it finds a ranking that passes whenever there is one" (seed: u32) {
+  tasks = small_set(seed)
+  passing = plain.every_ranking(tasks).filter(plain.passes)
+  match search(tasks) {
+    :ranked(ranking) => expect passing.has(ranking)
+    :stuck(rivals) =>
+      expect passing.is_empty() and not plain.every_ranking(rivals).any(plain.passes)
+  }
+}
+
+expect search([]) == :ranked([])
