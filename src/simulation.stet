@@ -1,0 +1,55 @@
+// Plays a ranking out on a processor, as a cross-check. It uses nothing from the C module.
+//
+// It plays the model's worst case. Every task's first input arrives at time 0, as late as it may,
+// and all later inputs are on time. A job that misses its deadline still runs to its end.
+import ./model { Task }
+
+// A stretch of time in which one job ran.
+pub data Slice { position: Size, from: Int, to: Int, due: Int }
+
+// If the job hadn't finished when the simulation ended, `micros` is the least that it could take.
+pub data Response { micros: Int, is_finished: Bool }
+
+pub data Run {
+  end: Int,
+  worst: List<Response>,  // The longest response of each task in the ranking.
+}
+
+// A task's oldest unfinished job. From time 0 on, it's ready once its period has started.
+data Job { period_start: Int, left: Int }
+
+// Runs until the processor is first idle, since no work carries over from there. If it's never
+// idle, the longest deadline is enough for every first job to have finished or missed.
+pub fn run(ranking: [Task], on_slice: fn(Slice)) -> Run {
+  claim result.worst.size == ranking.size
+
+  horizon = ranking.map(task => task.deadline).max() else return Run { end: 0, worst: [] }
+  var jobs = ranking.map(task => Job { period_start: -task.jitter, left: task.execution })
+  var worst = ranking.map(_ => Response { micros: 0, is_finished: false }), now = 0
+  while now < horizon {
+    position = jobs.find_where(job => job.period_start <= now) else break
+    var stop = min(now + jobs[position].left, horizon)
+    for higher in jobs[..position] { stop = min(stop, higher.period_start) }
+
+    task = ranking[position]
+    edit job = jobs[position]
+    on_slice(Slice { position, from: now, to: stop, due: job.period_start + task.deadline })
+    job.left -= stop - now
+    now = stop
+    if job.left == 0 {
+      worst[position].keep_longer(job.response(now))
+      job = Job { period_start: job.period_start + task.period, left: task.execution }
+    }
+  }
+
+  for position, job in jobs { worst[position].keep_longer(job.response(now)) }
+  Run { end: now, worst }
+}
+
+fn Job.response(self, now: Int) -> Response {
+  Response { micros: now + @left - @period_start, is_finished: @left == 0 }
+}
+
+fn Response.keep_longer(edit self, other: Response) {
+  if other.micros > @micros { self = other }
+}
