@@ -15,3 +15,23 @@ pub data Task {
   deadline: PositiveMicros,   // This counts from the start of the period, as a response does.
   jitter: Micros,             // How long after the start of the period the input may arrive.
 } where deadline <= period
+
+// The most work that these tasks can make ready within a window of time.
+pub spec fn workload(tasks: [Task], window: Int) -> Int {
+  tasks.sum(task => (window + task.jitter).ceil_div(task.period) * task.execution)
+}
+
+// The response-time inequality. A job is done by `response` if the window from its latest input
+// until then has room for the job itself, and for all the higher jobs that can become ready in it.
+pub spec fn is_in_time(task: Task, higher: [Task], response: Int) -> Bool {
+  window = response - task.jitter
+  task.jitter < response <= task.deadline and task.execution + workload(higher, window) <= window
+}
+
+pub spec fn meets_deadline(task: Task, higher: [Task]) -> Bool {
+  any response: Micros { is_in_time(task, higher, response) }
+}
+
+pub spec fn meets_deadlines(ranking: [Task]) -> Bool {
+  every at in 0..ranking.size { meets_deadline(ranking[at], ranking[..at]) }
+}

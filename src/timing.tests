@@ -1,0 +1,34 @@
+import ./plain
+import ./samples { longest, small_set, task }
+
+// The true bounds are 3 and 10. A second job of "a" becomes ready at 10.
+fn with_bound(bound: Micros) -> Timing {
+  Legacy.response_times.answer_next([3, bound])
+  Timing.of([task("a", 10, 3), task("b", 20, 7, deadline: 15)])
+}
+
+test "a bound that the simulation beats by a microsecond is a fault" {
+  expect with_bound(9).fault() == :overrun("b", 9, 10)
+}
+
+test "a bound that has no room for the work, or is past the deadline, is a fault" {
+  bound = each(11, 12, 16)
+  expect with_bound(bound).fault() == :unsafe_bound("b", bound)
+}
+
+test "a bound may be exact or pessimistic" { expect with_bound(each(10, 13, 15)).fault() is none }
+
+test "a job that never finishes in the simulation overruns any bound" {
+  Legacy.response_times.answer_next([5, 20])
+  expect Timing.of([task("hog", 5, 5), task("b", 20, 1)]).fault() == :overrun("b", 20, 21)
+}
+
+test "checking a bound doesn't overflow" {
+  heavy = task("heavy", 1, longest, jitter: longest)
+  expect not is_safe_bound(task("a", longest, 1), [heavy, heavy], longest)
+}
+
+test "the real C module's bounds have no faults" (seed: u32) {
+  timing = Timing.of(small_set(seed))
+  expect timing.fault() is none and timing.passes() == plain.passes(timing.ranking)
+}
