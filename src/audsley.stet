@@ -2,15 +2,34 @@
 // the unplaced ones, and repeat. A response depends on which tasks are higher and not on their
 // order, so no choice ever has to be undone.
 import ./legacy { Legacy }
-import ./model { Task }
+import ./model { Task, is_in_time, meets_deadline, meets_deadlines, workload }
+
+part proofs/audsley
 
 pub type Search =
   | ranked(List<Task>)
   | stuck(List<Task>)  // One of these has to be the lowest of them, and none can be.
 
+pub spec fn is_hopeless(tasks: [Task]) -> Bool {
+  every ranking: List<Task> {
+    if is_permutation(ranking, tasks) { not meets_deadlines(ranking) }
+  }
+}
+
+// Each time that the C module reported a miss, the model agrees.
+pub spec fn every_miss_was_real() -> Bool {
+  every Legacy.response_time(task, higher) returned bound {
+    bound is not none or not meets_deadline(task, higher)
+  }
+}
+
 pub fn search(tasks: [Task]) -> Search {
   // Every task gets exactly one place.
   claim if result is :ranked(ranking) { is_permutation(ranking, tasks) }
+
+  // Unless the C module wrongly reports a miss, the search only gives up if no ranking passes. So
+  // it can't lose a set that the old ranking passes.
+  claim if result is :stuck(_) and every_miss_was_real() { is_hopeless(tasks) }
 
   // Any task that fits would do. Preferring the one with the most time between its latest input and
   // its deadline also gives the largest margin.
@@ -19,7 +38,11 @@ pub fn search(tasks: [Task]) -> Search {
   while not unplaced.is_empty() {
     invariant is_permutation(unplaced + placed, tasks)
 
-    lowest = find_lowest(unplaced) else return :stuck(unplaced)
+    lowest = find_lowest(unplaced) else {
+      proof stuck_is_hopeless(unplaced, placed, tasks)
+      return :stuck(unplaced)
+    }
+
     placed.insert(0, unplaced.remove(lowest))
   }
 
@@ -28,7 +51,13 @@ pub fn search(tasks: [Task]) -> Search {
 
 // Finds the last of the tasks that meets its deadline below all the others.
 fn find_lowest(tasks: [Task]) -> Size? {
+  claim if result is none and every_miss_was_real() { none_can_be_lowest(tasks) }
+
   for at, task in reverse tasks {
+    invariant if every_miss_was_real() {
+      every tried in at..tasks.size { not meets_deadline(tasks[tried], tasks.without(tried)) }
+    }
+
     var others = copy tasks
     others.remove(at)
     if Legacy.response_time(task, others) is not none { return at }
