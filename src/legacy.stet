@@ -11,5 +11,13 @@ pub port Legacy {
 
   // The old rule: shortest period first, with ties left in their order.
   rank_by_period(tasks: [Task]) readonly -> List<Task>
-    guarded claim result.size == tasks.size and tasks.all(task => result.has(task))
+    guarded claim has_same_tasks(result, tasks)
+}
+
+pub fn has_same_tasks(ranking: [Task], tasks: [Task]) -> Bool {
+  claim result == is_permutation(ranking, tasks)
+
+  (ranking + tasks).all(task => {
+    ranking.count(other => other == task) == tasks.count(other => other == task)
+  })
 }

@@ -1,0 +1,38 @@
+import ./plain
+import ./samples { late_input, small_set, task }
+
+test "a set is accepted if the old ranking passes, or any other does" (seed: u32) {
+  tasks = small_set(seed)
+  verdict = Plan.of(tasks).verdict()
+  if plain.passes(tasks.sorted_by(task => task.period)) { expect verdict == :accepted }
+  expect verdict
+    == if plain.every_ranking(tasks).any(plain.passes) { :accepted } else { :no_ranking }
+}
+
+test "the generated sets have plenty that pass, that are rescued and that are hopeless" {
+  plans = List.filled_by(1000, seed => Plan.of(small_set(u32(seed))))
+  expect plans.count(plan => plan.by_period.passes()) > 200
+  expect plans.count(plan => not plan.by_period.passes() and plan.verdict() is :accepted) > 20
+  expect plans.count(plan => plan.verdict() is :no_ranking) > 200
+}
+
+test "an overrun in the old ranking rejects a new one that's sound" {
+  Legacy.response_times.answer_next([3, 16])
+  expect Plan.of(late_input()).verdict() == :rejected(:overrun("late", 16, 17))
+}
+
+test "an overrun in the new ranking rejects it" {
+  Legacy.response_times.answer_next([3, none])
+  Legacy.response_times.answer_next([14, 6])
+  expect Plan.of(late_input()).verdict() == :rejected(:overrun("fast", 6, 7))
+}
+
+test "a search that was misled into a ranking isn't accepted" {
+  Legacy.response_time.answer_next(5)
+  expect Plan.of([task("a", 5, 6)]).verdict() == :contradictory
+}
+
+test "a search that was misled into giving up isn't believed" {
+  Legacy.response_time.answer_next(none)
+  expect Plan.of([task("a", 5, 1)]).verdict() == :contradictory
+}
