@@ -19,9 +19,9 @@ const bad_input = 2
 const output_lost = 4
 
 table exit_code(verdict: Verdict) -> u8 {
-  :accepted                      => 0
-  :no_ranking                    => 1
-  :rejected(_) or :contradictory => 3
+  :accepted    => 0
+  :no_ranking  => 1
+  :rejected(_) => 3
 }
 
 fn report_error(code: u8, message: Str) -> u8 {

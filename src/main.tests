@@ -21,11 +21,13 @@ test "a set that only the new ranking passes is accepted" {
     priority  task  period  execution  jitter  deadline  bound  simulated
            1  fast      10          3       0        10      3          3
            2  late      20          4      10        16   MISS         17
+    Margin: -25.0% on every execution time, limited by late
 
     New ranking: Audsley's algorithm
     priority  task  period  execution  jitter  deadline  bound  simulated
            1  late      20          4      10        16     14         14
            2  fast      10          3       0        10      7          7
+    Margin: +33.3% on every execution time, limited by fast
 
     ACCEPTED: the new ranking meets every deadline, and the simulation agrees.
 

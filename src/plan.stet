@@ -1,28 +1,36 @@
 // Ranks a task set both ways, and decides whether to accept the new ranking.
 import ./audsley
 import ./legacy { Legacy }
+import ./margin { Margin, is_scaled }
 import ./model { Task, meets_deadlines }
 import ./timing { Fault, Timing }
 
-pub data Plan { by_period: Timing, proposal: Proposal }
-pub type Proposal = ranked(Timing) | stuck(List<Task>)
+pub data Plan { by_period: Assessment, proposal: Proposal }
+pub type Proposal = ranked(Assessment) | stuck(List<Task>)
 
-pub type Verdict =
-  | accepted
-  | no_ranking
-  | rejected(Fault)
+pub type Assessment { pub readonly timing: Timing, pub readonly margin: Margin? }
+  claim if @margin is some(found) {
+    is_scaled(found.timing.ranking, @timing.ranking, found.scale)
+  }
+
+pub type Verdict = accepted | no_ranking | rejected(Objection)
+
+pub type Objection =
+  | as_given(Fault)
+  | at_margin(Fault)
   | contradictory  // The C module both passed and failed the same tasks.
 
 pub fn Plan.of(tasks: [Task]) -> Plan {
-  // Every task gets exactly one place.
-  claim if result.proposal is :ranked(new) { is_permutation(new.ranking, tasks) }
+  // Every task gets exactly one place in each ranking.
+  claim is_permutation(result.by_period.timing.ranking, tasks)
+  claim if result.proposal is :ranked(new) { is_permutation(new.timing.ranking, tasks) }
 
   // Starting from the old ranking keeps its order wherever the search has no preference.
   by_period = Legacy.rank_by_period(tasks)
   Plan {
-    by_period: Timing.of(by_period),
+    by_period: Assessment.of(by_period),
     proposal: match audsley.search(by_period) {
-      :ranked(ranking) => :ranked(Timing.of(ranking))
+      :ranked(ranking) => :ranked(Assessment.of(ranking))
       :stuck(rivals) => :stuck(rivals)
     },
   }
@@ -30,21 +38,48 @@ pub fn Plan.of(tasks: [Task]) -> Plan {
 
 pub fn Plan.verdict(self) -> Verdict {
   // An accepted ranking meets every deadline, whatever the C module answered.
-  claim if result is :accepted { @proposal is :ranked(new) and meets_deadlines(new.ranking) }
+  claim if result is :accepted {
+    @proposal is :ranked(new) and meets_deadlines(new.timing.ranking)
+  }
 
-  // A simulated response that's longer than its bound, in either ranking, rejects the result.
-  claim if @by_period.has_overrun() { result is :rejected(_) }
-  claim if @proposal is :ranked(new) and new.has_overrun() { result is :rejected(_) }
+  // Unless the result is rejected, both rankings' figures can be relied on.
+  claim result is :rejected(_) or @by_period.is_sound()
+  claim if @proposal is :ranked(new) { result is :rejected(_) or new.is_sound() }
 
   // A set that the old ranking passes is never called impossible.
-  claim if @by_period.passes() { result is not :no_ranking }
+  claim if @by_period.timing.passes() { result is not :no_ranking }
 
-  if @by_period.fault() is some(fault) { return :rejected(fault) }
+  if @by_period.objection() is some(objection) { return :rejected(objection) }
   match @proposal {
-    :stuck(_) => if @by_period.passes() { :contradictory } else { :no_ranking }
+    :stuck(_) => if @by_period.timing.passes() { :rejected(:contradictory) } else { :no_ranking }
     :ranked(new) => {
-      if new.fault() is some(fault) { return :rejected(fault) }
-      if new.passes() { :accepted } else { :contradictory }
+      if new.objection() is some(objection) { return :rejected(objection) }
+      if new.timing.passes() { :accepted } else { :rejected(:contradictory) }
     }
   }
+}
+
+fn Assessment.of(ranking: [Task]) -> Assessment {
+  claim result.timing.ranking == ranking
+
+  Assessment { timing: Timing.of(ranking), margin: margin.find(ranking) }
+}
+
+// No simulated response is longer than its bound, and every deadline is met at the margin.
+pub spec fn Assessment.is_sound(self) -> Bool {
+  not @timing.has_overrun()
+    and if @margin is some(found) {
+      not found.timing.has_overrun() and meets_deadlines(found.timing.ranking)
+    } else {
+      true
+    }
+}
+
+fn Assessment.objection(self) -> Objection? {
+  claim if result is none { @is_sound() }
+
+  if @timing.fault() is some(fault) { return :as_given(fault) }
+  found = try @margin
+  if found.timing.fault() is some(fault) { return :at_margin(fault) }
+  if found.timing.passes() { none } else { :contradictory }
 }

@@ -11,28 +11,42 @@ test "a set is accepted if the old ranking passes, or any other does" (seed: u32
 
 test "the generated sets have plenty that pass, that are rescued and that are hopeless" {
   plans = List.filled_by(1000, seed => Plan.of(small_set(u32(seed))))
-  expect plans.count(plan => plan.by_period.passes()) > 200
-  expect plans.count(plan => not plan.by_period.passes() and plan.verdict() is :accepted) > 20
+  expect plans.count(plan => plan.by_period.timing.passes()) > 200
+  expect plans.count(plan => not plan.by_period.timing.passes() and plan.verdict() is :accepted)
+    > 20
   expect plans.count(plan => plan.verdict() is :no_ranking) > 200
 }
 
 test "an overrun in the old ranking rejects a new one that's sound" {
   Legacy.response_times.answer_next([3, 16])
-  expect Plan.of(late_input()).verdict() == :rejected(:overrun("late", 16, 17))
+  expect Plan.of(late_input()).verdict() == :rejected(:as_given(:overrun("late", 16, 17)))
 }
 
 test "an overrun in the new ranking rejects it" {
-  Legacy.response_times.answer_next([3, none])
+  var plan = Plan.of(late_input())
   Legacy.response_times.answer_next([14, 6])
-  expect Plan.of(late_input()).verdict() == :rejected(:overrun("fast", 6, 7))
+  plan.proposal = :ranked(Assessment.of(late_input().reversed()))
+  expect plan.verdict() == :rejected(:as_given(:overrun("fast", 6, 7)))
+}
+
+test "an overrun at the margin rejects the result" {
+  var plan = Plan.of([task("a", 10, 5)])
+  if edit plan.by_period.margin is some(found) { found.timing.bounds[0] = 9 }
+  expect plan.verdict() == :rejected(:at_margin(:overrun("a", 9, 10)))
+}
+
+test "a margin that rests on a wrong answer rejects the result" {
+  // The first answer is right. The second is for a larger scale, at which the task misses.
+  for _ in 0..2 { Legacy.response_times.answer_next([100]) }
+  expect Plan.of([task("a", 100, 10, jitter: 90)]).verdict() == :rejected(:contradictory)
 }
 
 test "a search that was misled into a ranking isn't accepted" {
   Legacy.response_time.answer_next(5)
-  expect Plan.of([task("a", 5, 6)]).verdict() == :contradictory
+  expect Plan.of([task("a", 5, 6)]).verdict() == :rejected(:contradictory)
 }
 
 test "a search that was misled into giving up isn't believed" {
   Legacy.response_time.answer_next(none)
-  expect Plan.of([task("a", 5, 1)]).verdict() == :contradictory
+  expect Plan.of([task("a", 5, 1)]).verdict() == :rejected(:contradictory)
 }

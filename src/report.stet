@@ -1,21 +1,39 @@
 // Words a plan for the engineer who reads it.
 import unicode
-import ./plan { Plan, Verdict }
-import ./timing { Timing }
+import ./margin { unscaled }
+import ./plan { Assessment, Plan, Verdict }
+import ./timing { Fault, Timing }
 
 pub fn describe(plan: Plan, verdict: Verdict) -> Text {
   new = match plan.proposal {
-    :ranked(timing) => ranking_table(timing)
+    :ranked(assessment) => section(assessment)
     :stuck(rivals) => {
       names = rivals.map(task => task.name).join(", ")
       "None. Whichever of these ranks lowest can miss its deadline: {names}\n"
     }
   }
 
-  "Old ranking: shortest period first (times in microseconds)\n{ranking_table(plan.by_period)}\n"
+  "Old ranking: shortest period first (times in microseconds)\n{section(plan.by_period)}\n"
     + "New ranking: Audsley's algorithm\n{new}\n"
     + "{conclusion(verdict)}\n"
 }
+
+fn section(assessment: Assessment) -> Text {
+  room = if assessment.margin is some(found) {
+    "{growth(found.scale)} on every execution time, limited by {found.bottleneck}"
+  } else {
+    "none, since it misses even at {growth(1)}"
+  }
+
+  "{ranking_table(assessment.timing)}Margin: {room}\n"
+}
+
+fn growth(scale: Int) -> Text {
+  tenths = (scale - unscaled).abs()
+  "{if scale < unscaled { "-" } else { "+" }}{tenths / 10}.{tenths % 10}%"
+}
+
+expect [1, 995, 1000, 3456].map(growth) == ["-99.9%", "-0.5%", "+0.0%", "+245.6%"]
 
 fn ranking_table(timing: Timing) -> Text {
   var rows: List<List<Text>> = [
@@ -42,10 +60,17 @@ fn conclusion(verdict: Verdict) -> Text {
   match verdict {
     :accepted => "ACCEPTED: the new ranking meets every deadline, and the simulation agrees."
     :no_ranking => "NO RANKING: no order of priorities meets every deadline."
-    :rejected(:overrun(name, bound, simulated)) =>
-      "REJECTED: {name} took at least {simulated} in the simulation, but its bound is {bound}."
-    :rejected(:unsafe_bound(name, bound)) =>
-      "REJECTED: the model doesn't support the bound of {bound} for {name}."
-    :contradictory => "REJECTED: the C module's answers contradict each other."
+    :rejected(:as_given(fault)) => "REJECTED: {explain(fault)}."
+    :rejected(:at_margin(fault)) =>
+      "REJECTED: with execution times at the margin, {explain(fault)}."
+    :rejected(:contradictory) => "REJECTED: the C module's answers contradict each other."
+  }
+}
+
+fn explain(fault: Fault) -> Text {
+  match fault {
+    :overrun(name, bound, simulated) =>
+      "{name} took at least {simulated} in the simulation, but its bound is {bound}"
+    :unsafe_bound(name, bound) => "the model doesn't support the bound of {bound} for {name}"
   }
 }

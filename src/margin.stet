@@ -1,0 +1,52 @@
+// Finds how far all of a ranking's execution times can grow together, in steps of 0.1%.
+import ./legacy { Legacy }
+import ./model { Task }
+import ./timing { Timing }
+
+// A scale is in thousandths, so this one changes nothing.
+pub const unscaled = 1000
+
+pub data Margin {
+  scale: Int,  // The largest that passes. It's below `unscaled` if the ranking misses as it is.
+  bottleneck: Text,  // A task that misses at the next step.
+  timing: Timing,  // The ranking at that scale, so that the margin can be cross-checked too.
+}
+
+// `grown` is `ranking` with each execution time scaled, and rounded up to a whole microsecond.
+pub spec fn is_scaled(grown: [Task], ranking: [Task], scale: Int) -> Bool {
+  grown.size == ranking.size and every at, task in ranking {
+    grown[at] == Task { ..task, execution: grown[at].execution }
+      and 0 <= grown[at].execution * 1000 - task.execution * scale < 1000
+  }
+}
+
+// Returns none if the ranking misses even at the smallest scale, or has no tasks.
+pub fn find(ranking: [Task]) -> Margin? {
+  claim if result is some(margin) { is_scaled(margin.timing.ranking, ranking, margin.scale) }
+
+  // A longer execution never shortens a response, so bisection finds the one boundary.
+  densest = try ranking.min_by(largest_scale)
+  var passing = 0, failing = largest_scale(densest) + 1, bottleneck = densest.name
+  while passing + 1 < failing {
+    middle = (passing + failing) / 2
+    if Legacy.response_times(scaled(ranking, middle)).find(none) is some(missed) {
+      failing = middle
+      bottleneck = ranking[missed].name
+    } else {
+      passing = middle
+    }
+  }
+
+  if passing == 0 { return none }
+  Margin { scale: passing, bottleneck, timing: Timing.of(scaled(ranking, passing)) }
+}
+
+// Beyond this scale, the task's execution alone is longer than its deadline.
+fn largest_scale(task: Task) -> Int { task.deadline * unscaled / task.execution }
+
+// The times fit as long as the scale is within every task's `largest_scale`.
+fn scaled(ranking: [Task], scale: Int) -> List<Task> {
+  claim is_scaled(result, ranking, scale)
+
+  ranking.map(task => Task { ..task, execution: (task.execution * scale).ceil_div(unscaled) })
+}

@@ -1,0 +1,52 @@
+import ./audsley
+import ./plain
+import ./samples { longest, small_set, task }
+
+fn summary(ranking: [Task]) -> (Int, Text)? {
+  find(ranking).map(margin => (margin.scale, margin.bottleneck))
+}
+
+test "a half-loaded processor has room for twice the work" {
+  expect summary([task("a", 10_000, 2500), task("b", 20_000, 5000)]) == (2000, "b")
+}
+
+test "a ranking that only just passes has no room" {
+  expect summary([task("a", 10, 4, jitter: 6), task("b", 100, 1)]) == (1000, "a")
+}
+
+test "a ranking that misses has to shrink" { expect summary([task("a", 100, 125)]) == (800, "a") }
+
+test "no shrinking helps an input that arrives at the deadline" {
+  expect find([task("a", 100, 50, jitter: 100)]) is none
+}
+
+test "the extreme times don't overflow" {
+  expect summary([task("a", longest, 1)]) == (longest * 1000, "a")
+  expect summary([task("a", longest, longest)]) == (1000, "a")
+  expect find([task("a", 1, longest)]) is none
+}
+
+fn plain_bounds(ranking: [Task], thousandths: Int) -> List<Int?> {
+  var grown = copy ranking
+  for edit row in grown { row.execution = (row.execution * thousandths + 999) / 1000 }
+  plain.bounds(grown)
+}
+
+test "the plain processor passes up to the margin, and misses a step beyond" (seed: u32) {
+  ranking = small_set(seed)
+  margin = find(ranking) else {
+    expect plain_bounds(ranking, 1).has(none)
+    return
+  }
+
+  expect not plain_bounds(ranking, margin.scale).has(none)
+  expect not plain_bounds(ranking, 1 + Int(seed) % margin.scale).has(none)
+  at = ranking.find_where(row => row.name == margin.bottleneck) else panic("it's in the ranking")
+  expect plain_bounds(ranking, margin.scale + 1)[at] is none
+}
+
+test "no ranking has a larger margin than the new one" (seed: u32) {
+  :ranked(ranking) = audsley.search(small_set(seed).first_items(4)) else return
+  best = find(ranking) else panic("a ranking that passes has a margin")
+  expect plain.every_ranking(ranking).all(other => plain_bounds(other, best.scale + 1).has(none))
+}
