@@ -1,19 +1,21 @@
-// priorities FILE
+// priorities [--span US] FILE
 //
 // Reads a task set, and reports its old and new rankings. Only an accepted ranking exits with 0.
 import cli
 import io
 import system
+import ./model { PositiveMicros }
 import ./plan { Plan, Verdict }
 import ./report
 import ./task_file
 
 // Assigns priorities that meet every deadline, and compares them with shortest period first.
 data Options {
-  file: cli.FileOrDash,  // CSV with name,period_us,execution_us,deadline_us,jitter_us
+  file: cli.FileOrDash,   // CSV with name,period_us,execution_us,deadline_us,jitter_us
+  span: PositiveMicros?,  // draw only the first US microseconds of each timeline
 }
 
-Options is cli.Cli { file as "FILE" }
+Options is cli.Cli { file as "FILE", span as "--span US" }
 
 const bad_input = 2
 const output_lost = 4
@@ -37,7 +39,7 @@ fn main() -> u8 {
   tasks = task_file.parse(input) catch problem { return report_error(bad_input, problem.message()) }
   plan = Plan.of(tasks)
   verdict = plan.verdict()
-  io.write_stdout(report.describe(plan, verdict)) catch e {
+  io.write_stdout(report.describe(plan, verdict, options.span)) catch e {
     return report_error(output_lost, "the report is incomplete: {e}")
   }
 

@@ -22,12 +22,22 @@ test "a set that only the new ranking passes is accepted" {
            1  fast      10          3       0        10      3          3
            2  late      20          4      10        16   MISS         17
     Margin: -25.0% on every execution time, limited by late
+    Timeline: 1 us per column, simulated until 7
+          |0
+    fast  ###....
+    late  ...###!
 
     New ranking: Audsley's algorithm
     priority  task  period  execution  jitter  deadline  bound  simulated
            1  late      20          4      10        16     14         14
            2  fast      10          3       0        10      7          7
     Margin: +33.3% on every execution time, limited by fast
+    Timeline: 1 us per column, simulated until 7
+          |0
+    late  ####...
+    fast  ....###
+
+    # running   + running part of the time   ! running past its deadline
 
     ACCEPTED: the new ranking meets every deadline, and the simulation agrees.
 

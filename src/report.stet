@@ -1,31 +1,37 @@
 // Words a plan for the engineer who reads it.
 import unicode
 import ./margin { unscaled }
+import ./model { PositiveMicros }
 import ./plan { Assessment, Plan, Verdict }
+import ./timeline
 import ./timing { Fault, Timing }
 
-pub fn describe(plan: Plan, verdict: Verdict) -> Text {
+// With no `span`, each timeline shows its whole simulation.
+pub fn describe(plan: Plan, verdict: Verdict, span: PositiveMicros?) -> Text {
   new = match plan.proposal {
-    :ranked(assessment) => section(assessment)
+    :ranked(assessment) => section(assessment, span)
     :stuck(rivals) => {
       names = rivals.map(task => task.name).join(", ")
       "None. Whichever of these ranks lowest can miss its deadline: {names}\n"
     }
   }
 
-  "Old ranking: shortest period first (times in microseconds)\n{section(plan.by_period)}\n"
+  "Old ranking: shortest period first (times in microseconds)\n{section(plan.by_period, span)}\n"
     + "New ranking: Audsley's algorithm\n{new}\n"
+    + "{timeline.legend}\n\n"
     + "{conclusion(verdict)}\n"
 }
 
-fn section(assessment: Assessment) -> Text {
+fn section(assessment: Assessment, span: PositiveMicros?) -> Text {
   room = if assessment.margin is some(found) {
     "{growth(found.scale)} on every execution time, limited by {found.bottleneck}"
   } else {
     "none, since it misses even at {growth(1)}"
   }
 
-  "{ranking_table(assessment.timing)}Margin: {room}\n"
+  timing = assessment.timing
+  chart = timeline.draw(timing.ranking, span else timing.simulated.end)
+  "{ranking_table(timing)}Margin: {room}\n{chart}"
 }
 
 fn growth(scale: Int) -> Text {

@@ -22,6 +22,9 @@ check 0 ACCEPTED late.csv
 check 0 ACCEPTED - < late.csv
 check 1 'NO RANKING' overloaded.csv
 check 2 'no such file or folder' missing.csv
+check 0 'late  ...#' --span 4 late.csv
+test "$(grep -c '^fast  ###\.$' printed)" = 1
+check 2 --span --span 0 late.csv
 check 0 usage --help
 
 # A report that was lost mustn't look like success.
