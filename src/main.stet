@@ -30,8 +30,10 @@ fn report_error(code: u8, message: Str) -> u8 {
   io.report(code, "priorities: {system.unquoted_line(message)}")
 }
 
-fn main() -> u8 {
-  options = cli.read<Options>("priorities") catch e { return cli.report(e) }
+fn run(options: Options) -> u8 {
+  // A build script that only looks at the exit code can't miss a rejection.
+  claim if result == 0 { last Plan.verdict returned :accepted }
+
   input = io.reader_or_stdin(options.file.path()).read_all() catch e {
     return report_error(bad_input, "{e}")
   }
@@ -44,4 +46,9 @@ fn main() -> u8 {
   }
 
   exit_code(verdict)
+}
+
+fn main() -> u8 {
+  options = cli.read<Options>("priorities") catch e { return cli.report(e) }
+  run(options)
 }
