@@ -66,3 +66,22 @@ test "the old rule ranks by period, and leaves ties in order" (seed: u32) {
 test "an empty set has an empty ranking" {
   expect Legacy.rank_by_period([]) == [] and Legacy.response_times([]) == []
 }
+
+test "stretching every time toward 32 bits stretches the bounds alike" (seed: u32) {
+  factor = 35_000_001
+  ranking = small_set(seed)
+  stretched = ranking.map(row => {
+    task(
+      row.name,
+      row.period * factor,
+      row.execution * factor,
+      row.deadline * factor,
+      row.jitter * factor,
+    )
+  })
+
+  bounds = Legacy.response_times(stretched)
+  for position, expected in plain.bounds(ranking) {
+    expect bounds[position] == expected.map(bound => bound * factor)
+  }
+}

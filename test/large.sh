@@ -1,0 +1,27 @@
+#!/bin/sh
+# Runs the built program on many tasks, and on the longest times.
+set -eu
+
+header=name,period_us,execution_us,deadline_us,jitter_us
+longest=4294967295
+
+echo $header > many.csv
+awk 'BEGIN {
+  for (i = 1; i <= 2000; i++) {
+    size = 1 + i % 100
+    printf "t%d,%d,%d,%d,%d\n", i, 20000 * size, 4 * size, 20000 * size, 1400 * size * (i % 7)
+  }
+}' >> many.csv
+"$PROGRAM" many.csv > report
+
+# The new ranking, as it's printed, has each priority once and each task once.
+sed -n '/^New ranking/,/^Margin/p' report | awk '$1 ~ /^[0-9]+$/ { print $1, $2 }' > ranking
+seq 2000 > priorities
+cut -d ' ' -f 1 ranking | diff - priorities
+sed 1d many.csv | cut -d , -f 1 | sort > names
+cut -d ' ' -f 2 ranking | sort | diff - names
+
+# The slow task gets a microsecond in each of the fast one's four million periods.
+printf '%s\n' $header fast,1000,999,1000,0 slow,$longest,4000000,$longest,0 > long.csv
+"$PROGRAM" long.csv > report
+grep -q ' 4000000000  4000000000$' report
