@@ -15,3 +15,14 @@
 3. A task set that passed with the old ranking still passes.
 4. If a simulated response is longer than its calculated bound, the result is rejected.
 5. If every execution time grows by the reported margin, every deadline is still met.
+
+## Other rules
+- The old ranking leaves tasks with equal periods in the file's order.
+- When several tasks could take the lowest free priority, it goes to the one with the longest
+  deadline minus jitter. Ties keep the old ranking's order.
+- A response that equals the deadline meets it.
+- An execution time or a jitter that's longer than the deadline is a miss, and not a mistake in the
+  file.
+- Columns may come in any order and any letter case, and spaces around a cell are ignored. Names
+  must differ, and can't be blank or have control characters. A file with no tasks is refused.
+- A rejected result is still printed in full, so that the disagreement can be looked into.
