@@ -18,11 +18,6 @@ proof fn stuck_is_hopeless(stuck: [Task], placed: [Task], tasks: [Task]) {
     prove every ranking: List<Task> {
       if is_permutation(ranking, tasks) { not meets_deadlines(ranking) }
     } by {
-      prove every task: Task { stuck.count_of(task) <= ranking.count_of(task) } by {
-        permutation_count_of(stuck + placed, tasks, task)
-        permutation_count_of(ranking, tasks, task)
-      }
-
       a_stuck_task_misses(stuck, ranking)
     }
   }
@@ -33,15 +28,11 @@ proof fn a_stuck_task_misses(stuck: [Task], ranking: [Task]) {
   decreases ranking.size
   claim not meets_deadlines(ranking)
 
-  prove ranking.count_of(stuck[0]) > 0
-
   lowest = ranking[ranking.size - 1]
   higher = ranking[..ranking.size - 1]
   if stuck.find(lowest) is some(at) {
-    drop_from_both(stuck, ranking, at)
     fewer_above_is_easier(lowest, stuck.without(at), higher)
   } else {
-    drop_from_many(stuck, ranking)
     a_stuck_task_misses(stuck, higher)
   }
 }
@@ -62,23 +53,10 @@ proof fn workload_grows(few: [Task], many: [Task], window: Int) {
   decreases many.size
   claim workload(few, window) <= workload(many, window)
 
-  if many.size == 0 {
-    prove if few.size > 0 { many.count_of(few[0]) > 0 }
-  } else if few.find(many[many.size - 1]) is some(at) {
-    drop_from_both(few, many, at)
+  if many.size == 0 { return }
+  if few.find(many[many.size - 1]) is some(at) {
     workload_grows(few.without(at), many[..many.size - 1], window)
   } else {
-    drop_from_many(few, many)
     workload_grows(few, many[..many.size - 1], window)
   }
-}
-
-proof fn drop_from_both(few: [Task], many: [Task], at: Int) {
-  require is_among(few, many), many.size > 0, 0 <= at < few.size, few[at] == many[many.size - 1]
-  claim is_among(few.without(at), many[..many.size - 1])
-}
-
-proof fn drop_from_many(few: [Task], many: [Task]) {
-  require is_among(few, many), many.size > 0, not few.has(many[many.size - 1])
-  claim is_among(few, many[..many.size - 1])
 }
