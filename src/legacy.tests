@@ -1,7 +1,8 @@
 // These tests call the real C module.
 import random
 import ./plain
-import ./samples { late_input, longest, small_set, task }
+import ./samples { full_set, large_set, late_input, longest, small_set, task }
+import ./simulation
 
 test "a textbook set has its known responses" {
   expect Legacy.response_times([task("a", 7, 3), task("b", 12, 3), task("c", 20, 5)]) == [3, 6, 20]
@@ -39,6 +40,35 @@ test "the bounds are the plain processor's worst responses" (seed: u32) {
   }
 }
 
+test "many tasks with long times have the simulation's worst responses" (seed: u32) {
+  ranking = large_set(seed)
+  bounds = Legacy.response_times(ranking)
+  for position, worst in simulation.run(ranking, _ => {}).worst {
+    expected = if worst.micros <= ranking[position].deadline { some(worst.micros) } else { none }
+    expect bounds[position] == expected
+    expect Legacy.response_time(ranking[position], ranking[..position]) == expected
+  }
+}
+
+test "a deadline may be cut to the response, and no further" (seed: u32) {
+  ranking = large_set(seed)
+  for position, bound in Legacy.response_times(ranking) {
+    response = bound else continue
+    (row, higher) = (ranking[position], ranking[..position])
+    expect Legacy.response_time(Task { ..row, deadline: response }, higher) == response
+    if response > 1 {
+      expect Legacy.response_time(Task { ..row, deadline: response - 1 }, higher) is none
+    }
+  }
+}
+
+test "a task may take all the time that's left, and no more" (seed: u32) {
+  ranking = full_set(seed)
+  (last, higher) = (ranking[ranking.size - 1], ranking[..ranking.size - 1])
+  expect Legacy.response_time(last, higher) == last.deadline
+  expect Legacy.response_time(Task { ..last, execution: last.execution + 1 }, higher) is none
+}
+
 test "no other timing of periods and inputs beats a bound" (seed: u32, arrivals: u32) {
   ranking = small_set(seed)
   var starts = random.new(arrivals), delays = random.new(~arrivals)
@@ -59,7 +89,8 @@ test "no other timing of periods and inputs beats a bound" (seed: u32, arrivals:
 }
 
 test "the old rule ranks by period, and leaves ties in order" (seed: u32) {
-  tasks = small_set(seed) + [task("first", 9, 2), task("second", 9, 1)]
+  tasks = each(small_set(seed), large_set(seed), full_set(seed))
+    + [task("first", 9, 2), task("second", 9, 1)]
   expect Legacy.rank_by_period(tasks) == tasks.sorted_by(task => task.period)
 }
 

@@ -1,5 +1,5 @@
 import ./plain
-import ./samples { late_input, small_set, task }
+import ./samples { full_set, large_set, late_input, small_set, task }
 
 test "a set is accepted if the old ranking passes, or any other does" (seed: u32) {
   tasks = small_set(seed)
@@ -15,6 +15,26 @@ test "the generated sets have plenty that pass, that are rescued and that are ho
   expect plans.count(plan => not plan.by_period.timing.passes() and plan.verdict() is :accepted)
     > 20
   expect plans.count(plan => plan.verdict() is :no_ranking) > 200
+}
+
+test "a large set is accepted if the old ranking passes, and is never rejected" (seed: u32) {
+  plan = Plan.of(each(large_set(seed), full_set(seed)))
+  expect plan.verdict() is not :rejected(_)
+  if plan.by_period.timing.passes() { expect plan.verdict() == :accepted }
+}
+
+test "the large sets also have plenty that pass, that are rescued and that are hopeless" {
+  plans = List.filled_by(300, seed => Plan.of(large_set(u32(seed))))
+  expect plans.count(plan => plan.by_period.timing.passes()) > 30
+  expect plans.count(plan => not plan.by_period.timing.passes() and plan.verdict() is :accepted)
+    > 10
+  expect plans.count(plan => plan.verdict() is :no_ranking) > 30
+}
+
+test "equal tasks that fill the processor exactly are accepted" {
+  count = each(1, 2, 5, 8, 40, 125)
+  tasks = List.filled_by(count, number => task("t{number}", 1000, 1000 / count))
+  expect Plan.of(tasks).verdict() == :accepted
 }
 
 test "an overrun in the old ranking rejects a new one that's sound" {

@@ -35,6 +35,35 @@ pub fn small_set(seed: u32) -> List<Task> {
   tasks
 }
 
+// Up to 40 tasks, with unrelated times of any size. The periods are within 30 times of each other,
+// which keeps a simulation short.
+pub fn large_set(seed: u32) -> List<Task> {
+  var rng = random.new(seed)
+  count = 1 + rng.below(40)
+  longest_period = longest >> rng.below(25)
+  List.filled_by(count, number => {
+    period = longest_period / (1 + rng.below(15)) - rng.below(longest_period / 30)
+    execution = 1 + rng.below(1 + period / count)
+    deadline = period - rng.below(1 + period / 3)
+    task("t{number}", period, execution, deadline, rng.below(1 + period / 2))
+  })
+}
+
+// Up to 40 tasks that leave the processor no idle time at all. Every period divides the last
+// task's, and that task takes all the time that's left in it, so it finishes exactly at its
+// deadline.
+pub fn full_set(seed: u32) -> List<Task> {
+  var rng = random.new(seed)
+  count = 1 + rng.below(40)
+  cycle = 60 * (count + rng.below((longest / 60 - count) >> rng.below(24)))
+  higher = List.filled_by(count - 1, number => {
+    period = cycle / [1, 2, 3, 4, 5, 6, 10, 12, 15, 20, 30, 60][rng.below(12)]
+    task("t{number}", period, 1 + rng.below(period / count))
+  })
+
+  higher + [task("last", cycle, cycle - higher.sum(row => cycle / row.period * row.execution))]
+}
+
 pub fn to_csv(tasks: [Task]) -> Text {
   var text = "name,period_us,execution_us,deadline_us,jitter_us\n"
   for row in tasks {
