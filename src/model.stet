@@ -35,3 +35,10 @@ pub spec fn meets_deadline(task: Task, higher: [Task]) -> Bool {
 pub spec fn meets_deadlines(ranking: [Task]) -> Bool {
   every at in 0..ranking.size { meets_deadline(ranking[at], ranking[..at]) }
 }
+
+// The response is no longer than any that satisfies the inequality.
+pub spec fn is_within_every_bound(task: Task, higher: [Task], response: Int) -> Bool {
+  every bound: Micros {
+    if is_in_time(task, higher, bound) { response <= bound }
+  }
+}

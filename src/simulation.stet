@@ -2,7 +2,9 @@
 //
 // It plays the model's worst case. Every task's first input arrives at time 0, as late as it may,
 // and all later inputs are on time. A job that misses its deadline still runs to its end.
-import ./model { Task }
+import ./model { Micros, Task, is_in_time, is_within_every_bound, workload }
+
+part proofs/simulation
 
 // A stretch of time in which one job ran.
 pub data Slice { position: Size, from: Int, to: Int, due: Int }
@@ -23,14 +25,33 @@ data Job { period_start: Int, left: Int }
 pub fn run(ranking: [Task], on_slice: fn(Slice)) -> Run {
   claim result.worst.size == ranking.size
 
+  // No job takes longer than the response-time inequality allows.
+  claim every at in 0..ranking.size {
+    is_within_every_bound(ranking[at], ranking[..at], result.worst[at].micros)
+  }
+
   horizon = ranking.map(task => task.deadline).max() else return Run { end: 0, worst: [] }
   var jobs = ranking.map(task => Job { period_start: -task.jitter, left: task.execution })
   var worst = ranking.map(_ => Response { micros: 0, is_finished: false }), now = 0
+  proof starts_on_track(ranking, jobs)
   while now < horizon {
+    invariant 0 <= now <= horizon and worst.size == ranking.size and are_valid(ranking, jobs, now)
+    invariant all_on_track(ranking, jobs, now)
+    invariant every at in 0..ranking.size {
+      is_within_every_bound(ranking[at], ranking[..at], worst[at].micros)
+    }
+
     position = jobs.find_where(job => job.period_start <= now) else break
     var stop = min(now + jobs[position].left, horizon)
-    for higher in jobs[..position] { stop = min(stop, higher.period_start) }
+    for at, higher in jobs[..position] {
+      invariant now < stop <= min(now + jobs[position].left, horizon)
+      invariant every above in 0..at { stop <= jobs[above].period_start }
 
+      stop = min(stop, higher.period_start)
+    }
+
+    spec (earlier, from) = (jobs, now)
+    proof respond_in_time(ranking, jobs, now)
     task = ranking[position]
     edit job = jobs[position]
     on_slice(Slice { position, from: now, to: stop, due: job.period_start + task.deadline })
@@ -40,9 +61,20 @@ pub fn run(ranking: [Task], on_slice: fn(Slice)) -> Run {
       worst[position].keep_longer(job.response(now))
       job = Job { period_start: job.period_start + task.period, left: task.execution }
     }
+
+    proof all_stay_on_track(ranking, earlier, jobs, position, from, now)
   }
 
-  for position, job in jobs { worst[position].keep_longer(job.response(now)) }
+  proof respond_in_time(ranking, jobs, now)
+  for position, job in jobs {
+    invariant worst.size == ranking.size
+    invariant every at in 0..ranking.size {
+      is_within_every_bound(ranking[at], ranking[..at], worst[at].micros)
+    }
+
+    worst[position].keep_longer(job.response(now))
+  }
+
   Run { end: now, worst }
 }
 
