@@ -2,9 +2,9 @@
 //
 // It plays the model's worst case. Every task's first input arrives at time 0, as late as it may,
 // and all later inputs are on time. A job that misses its deadline still runs to its end.
-import ./model { Micros, Task, is_in_time, is_within_every_bound, workload }
+import ./model { Micros, PositiveMicros, Task, is_in_time, is_within_every_bound, workload }
 
-part proofs/simulation
+part proofs/simulation, proofs/first_jobs
 
 // A stretch of time in which one job ran.
 pub data Slice { position: Size, from: Int, to: Int, due: Int }
@@ -20,6 +20,10 @@ pub data Run {
 // A task's oldest unfinished job. From time 0 on, it's ready once its period has started.
 data Job { period_start: Int, left: Int }
 
+pub spec fn Response.is_reached(self, task: Task, higher: [Task]) -> Bool {
+  @micros > task.deadline or (@is_finished and is_in_time(task, higher, @micros))
+}
+
 // Runs until the processor is first idle, since no work carries over from there. If it's never
 // idle, the longest deadline is enough for every first job to have finished or missed.
 pub fn run(ranking: [Task], on_slice: fn(Slice)) -> Run {
@@ -30,13 +34,19 @@ pub fn run(ranking: [Task], on_slice: fn(Slice)) -> Run {
     is_within_every_bound(ranking[at], ranking[..at], result.worst[at].micros)
   }
 
+  // And the worst case is really reached: each task is seen to miss its deadline, or else its
+  // response satisfies the inequality.
+  claim every at in 0..ranking.size { result.worst[at].is_reached(ranking[at], ranking[..at]) }
+
   horizon = ranking.map(task => task.deadline).max() else return Run { end: 0, worst: [] }
   var jobs = ranking.map(task => Job { period_start: -task.jitter, left: task.execution })
   var worst = ranking.map(_ => Response { micros: 0, is_finished: false }), now = 0
   proof starts_on_track(ranking, jobs)
+  proof all_start_waiting(ranking, jobs, worst)
   while now < horizon {
     invariant 0 <= now <= horizon and worst.size == ranking.size and are_valid(ranking, jobs, now)
     invariant all_on_track(ranking, jobs, now)
+    invariant all_waiting_or_reached(ranking, jobs, worst, now)
     invariant every at in 0..ranking.size {
       is_within_every_bound(ranking[at], ranking[..at], worst[at].micros)
     }
@@ -50,7 +60,7 @@ pub fn run(ranking: [Task], on_slice: fn(Slice)) -> Run {
       stop = min(stop, higher.period_start)
     }
 
-    spec (earlier, from) = (jobs, now)
+    spec (earlier, earlier_worst, from) = (jobs, worst, now)
     proof respond_in_time(ranking, jobs, now)
     task = ranking[position]
     edit job = jobs[position]
@@ -63,11 +73,15 @@ pub fn run(ranking: [Task], on_slice: fn(Slice)) -> Run {
     }
 
     proof all_stay_on_track(ranking, earlier, jobs, position, from, now)
+    proof all_wait_or_reach(ranking, earlier, jobs, earlier_worst, worst, position, from, now)
   }
 
   proof respond_in_time(ranking, jobs, now)
+  spec finished_worst = worst
   for position, job in jobs {
     invariant worst.size == ranking.size
+    invariant every at in 0..position { worst[at].is_reached(ranking[at], ranking[..at]) }
+    invariant every at in position..ranking.size { worst[at] == finished_worst[at] }
     invariant every at in 0..ranking.size {
       is_within_every_bound(ranking[at], ranking[..at], worst[at].micros)
     }
