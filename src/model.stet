@@ -36,6 +36,20 @@ pub spec fn meets_deadlines(ranking: [Task]) -> Bool {
   every at in 0..ranking.size { meets_deadline(ranking[at], ranking[..at]) }
 }
 
+// What the C module may answer: a bound that satisfies the inequality, or none if no bound does.
+pub spec fn is_right_answer(task: Task, higher: [Task], answer: Micros?) -> Bool {
+  if answer is some(bound) {
+    is_in_time(task, higher, bound)
+  } else {
+    not meets_deadline(task, higher)
+  }
+}
+
+pub spec fn are_right_answers(ranking: [Task], answers: [Micros?]) -> Bool {
+  answers.size == ranking.size
+    and every at in 0..ranking.size { is_right_answer(ranking[at], ranking[..at], answers[at]) }
+}
+
 // The response is no longer than any that satisfies the inequality.
 pub spec fn is_within_every_bound(task: Task, higher: [Task], response: Int) -> Bool {
   every bound: Micros {

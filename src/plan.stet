@@ -65,9 +65,11 @@ fn Assessment.of(ranking: [Task]) -> Assessment {
   Assessment { timing: Timing.of(ranking), margin: margin.find(ranking) }
 }
 
-// No simulated response is longer than its bound, and every deadline is met at the margin.
+// Every bound and miss is right, no simulated response is longer than its bound, and every deadline
+// is met at the margin.
 pub spec fn Assessment.is_sound(self) -> Bool {
-  not @timing.has_overrun()
+  @timing.is_right()
+    and not @timing.has_overrun()
     and if @margin is some(found) {
       not found.timing.has_overrun() and meets_deadlines(found.timing.ranking)
     } else {

@@ -51,7 +51,8 @@ test "an overrun in the new ranking rejects it" {
 
 test "an overrun at the margin rejects the result" {
   var plan = Plan.of([task("a", 10, 5)])
-  if edit plan.by_period.margin is some(found) { found.timing.bounds[0] = 9 }
+  Legacy.response_times.answer_next([9])
+  if edit plan.by_period.margin is some(found) { found.timing = Timing.of(found.timing.ranking) }
   expect plan.verdict() == :rejected(:at_margin(:overrun("a", 9, 10)))
 }
 
@@ -69,4 +70,10 @@ test "a search that was misled into a ranking isn't accepted" {
 test "a search that was misled into giving up isn't believed" {
   Legacy.response_time.answer_next(none)
   expect Plan.of([task("a", 5, 1)]).verdict() == :rejected(:contradictory)
+}
+
+test "a set isn't called impossible when every answer is a wrong miss" {
+  for _ in 0..10 { Legacy.response_times.answer_next([none]) }
+  Legacy.response_time.answer_next(none)
+  expect Plan.of([task("a", 1000, 1000)]).verdict() == :rejected(:as_given(:false_miss("a", 1000)))
 }

@@ -78,5 +78,7 @@ fn explain(fault: Fault) -> Text {
     :overrun(name, bound, simulated) =>
       "{name} took at least {simulated} in the simulation, but its bound is {bound}"
     :unsafe_bound(name, bound) => "the model doesn't support the bound of {bound} for {name}"
+    :false_miss(name, simulated) =>
+      "{name} is said to miss its deadline, but met it in the simulation, at {simulated}"
   }
 }

@@ -1,19 +1,28 @@
 // A ranking's calculated bounds beside its simulated responses. Nothing is proved about the C that
-// calculates the bounds, so they only count once they've been checked here.
+// calculates the bounds, so a bound or a miss only counts once it's been checked here.
 import ./legacy { Legacy }
-import ./model { Micros, Task, is_in_time, meets_deadlines, workload }
+import ./model {
+  Micros, Task, are_right_answers, is_in_time, is_right_answer, is_within_every_bound,
+  meets_deadlines, workload,
+}
 import ./simulation { Run }
 
-pub data Timing {
-  ranking: List<Task>,
-  bounds: List<Micros?>,  // A task that can miss its deadline has none.
-  simulated: Run,
+pub type Timing {
+  pub readonly ranking: List<Task>,
+  pub readonly bounds: List<Micros?>,  // A task that can miss its deadline has none.
+  pub readonly simulated: Run,
 } where bounds.size == ranking.size and simulated.worst.size == ranking.size
+  // The simulated responses are this ranking's true worst ones, so they can confirm a miss.
+  claim every at in 0..@ranking.size {
+    is_within_every_bound(@ranking[at], @ranking[..at], @simulated.worst[at].micros)
+      and @simulated.worst[at].is_reached(@ranking[at], @ranking[..at])
+  }
 
-// A reason to distrust a calculated bound.
+// A reason to distrust a calculated bound or miss.
 pub type Fault =
   | overrun(name: Text, bound: Micros, simulated: Int)
   | unsafe_bound(name: Text, bound: Micros)
+  | false_miss(name: Text, simulated: Int)
 
 pub fn Timing.of(ranking: [Task]) -> Timing {
   claim result.ranking == ranking
@@ -25,7 +34,13 @@ pub fn Timing.of(ranking: [Task]) -> Timing {
   }
 }
 
-pub fn Timing.passes(self) -> Bool { @bounds.all(bound => bound is not none) }
+pub fn Timing.passes(self) -> Bool {
+  claim if @is_right() { result == meets_deadlines(@ranking) }
+
+  @bounds.all(bound => bound is not none)
+}
+
+pub spec fn Timing.is_right(self) -> Bool { are_right_answers(@ranking, @bounds) }
 
 pub spec fn Timing.has_overrun(self) -> Bool {
   any at in 0..@ranking.size {
@@ -37,9 +52,20 @@ pub fn Timing.fault(self) -> Fault? {
   claim if @has_overrun() { result is not none }
   claim if result is none and @passes() { meets_deadlines(@ranking) }
 
+  // Every wrong bound or miss is found, and a right one is never faulted.
+  claim (result is none) == @is_right()
+
   for at, task in @ranking {
-    bound = @bounds[at] else continue
+    invariant every done in 0..at {
+      is_right_answer(@ranking[done], @ranking[..done], @bounds[done])
+    }
+
     simulated = @simulated.worst[at].micros
+    bound = @bounds[at] else {
+      if simulated <= task.deadline { return :false_miss(task.name, simulated) }
+      continue
+    }
+
     if simulated > bound { return :overrun(task.name, bound, simulated) }
     if not is_safe_bound(task, @ranking[..at], bound) { return :unsafe_bound(task.name, bound) }
   }

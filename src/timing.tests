@@ -2,7 +2,7 @@ import ./plain
 import ./samples { longest, small_set, task }
 
 // The true bounds are 3 and 10. A second job of "a" becomes ready at 10.
-fn with_bound(bound: Micros) -> Timing {
+fn with_bound(bound: Micros?) -> Timing {
   Legacy.response_times.answer_next([3, bound])
   Timing.of([task("a", 10, 3), task("b", 20, 7, deadline: 15)])
 }
@@ -17,6 +17,16 @@ test "a bound that has no room for the work, or is past the deadline, is a fault
 }
 
 test "a bound may be exact or pessimistic" { expect with_bound(each(10, 13, 15)).fault() is none }
+
+test "a miss that the simulation doesn't show is a fault" {
+  expect with_bound(none).fault() == :false_miss("b", 10)
+}
+
+test "a miss is real from a microsecond past the deadline" {
+  Legacy.response_times.answer_next([none])
+  expect Timing.of([task("a", 10, 4, jitter: 6)]).fault() == :false_miss("a", 10)
+  expect Timing.of([task("a", 10, 4, jitter: 7)]).fault() is none
+}
 
 test "a job that never finishes in the simulation overruns any bound" {
   Legacy.response_times.answer_next([5, 20])
