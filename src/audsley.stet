@@ -16,6 +16,28 @@ pub spec fn is_hopeless(tasks: [Task]) -> Bool {
   }
 }
 
+pub spec fn none_can_be_lowest(tasks: [Task]) -> Bool {
+  every at in 0..tasks.size { not meets_deadline(tasks[at], tasks.without(at)) }
+}
+
+pub spec fn is_among(few: [Task], many: [Task]) -> Bool {
+  every task: Task { few.count_of(task) <= many.count_of(task) }
+}
+
+spec fn is_in_order_of_room(tasks: [Task]) -> Bool {
+  every later in 0..tasks.size {
+    every earlier in 0..later {
+      tasks[earlier].deadline - tasks[earlier].jitter <= tasks[later].deadline - tasks[later].jitter
+    }
+  }
+}
+
+// They're some of the tasks, in such an order that if any of them can be lowest, the last one can.
+// So one simulation in this order is enough to confirm that a search was stuck.
+pub spec fn are_rivals(rivals: [Task], tasks: [Task]) -> Bool {
+  rivals.size > 0 and is_among(rivals, tasks) and is_in_order_of_room(rivals)
+}
+
 // Each time that the C module reported a miss, the model agrees.
 pub spec fn every_miss_was_real() -> Bool {
   every Legacy.response_time(task, higher) returned bound {
@@ -26,6 +48,7 @@ pub spec fn every_miss_was_real() -> Bool {
 pub fn search(tasks: [Task]) -> Search {
   // Every task gets exactly one place.
   claim if result is :ranked(ranking) { is_permutation(ranking, tasks) }
+  claim if result is :stuck(rivals) { are_rivals(rivals, tasks) }
 
   // Unless the C module wrongly reports a miss, the search only gives up if no ranking passes. So
   // it can't lose a set that the old ranking passes.
@@ -37,9 +60,10 @@ pub fn search(tasks: [Task]) -> Search {
   var placed = List<Task>()
   while not unplaced.is_empty() {
     invariant is_permutation(unplaced + placed, tasks)
+    invariant is_in_order_of_room(unplaced)
 
     lowest = find_lowest(unplaced) else {
-      proof stuck_is_hopeless(unplaced, placed, tasks)
+      proof stuck_is_hopeless(unplaced, tasks)
       return :stuck(unplaced)
     }
 

@@ -51,6 +51,14 @@ test "a hopeless set exits with 1, and names the tasks that clash" {
   expect Stdout.out.ends_with("NO RANKING: no order of priorities meets every deadline.\n")
 }
 
+test "a task that fits below a clash isn't named with it" {
+  clash = [task("a", 100, 3, deadline: 5), task("b", 100, 3, deadline: 5)]
+  expect run_on(to_csv([task("easy", 50, 1)] + clash)) == 1
+  expect Stdout.out.contains(
+    "\nNone. Whichever of these ranks lowest can miss its deadline: a, b\n"
+  )
+}
+
 test "a bound that the simulation beats exits with 3" {
   Legacy.response_times.answer_next([3, 16])
   expect run_on(to_csv(late_input())) == 3

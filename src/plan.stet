@@ -1,12 +1,21 @@
 // Ranks a task set both ways, and decides whether to accept the new ranking.
-import ./audsley
+import ./audsley { are_rivals, is_among, is_hopeless, none_can_be_lowest }
 import ./legacy { Legacy }
 import ./margin { Margin, is_scaled }
 import ./model { Task, meets_deadlines }
 import ./timing { Fault, Timing }
 
-pub data Plan { by_period: Assessment, proposal: Proposal }
-pub type Proposal = ranked(Assessment) | stuck(List<Task>)
+pub type Plan { pub readonly by_period: Assessment, pub readonly proposal: Proposal }
+  // Both halves are about the same tasks.
+  claim match @proposal {
+    :ranked(new) => is_permutation(new.timing.ranking, @by_period.timing.ranking)
+    :stuck(rivals) => are_rivals(rivals.ranking, @by_period.timing.ranking)
+  }
+
+pub type Proposal =
+  | ranked(Assessment)
+  // The tasks that couldn't be placed, timed so that this can be cross-checked too.
+  | stuck(Timing)
 
 pub type Assessment { pub readonly timing: Timing, pub readonly margin: Margin? }
   claim if @margin is some(found) {
@@ -18,6 +27,7 @@ pub type Verdict = accepted | no_ranking | rejected(Objection)
 pub type Objection =
   | as_given(Fault)
   | at_margin(Fault)
+  | among_rivals(Fault)
   | contradictory  // The C module both passed and failed the same tasks.
 
 pub fn Plan.of(tasks: [Task]) -> Plan {
@@ -31,7 +41,7 @@ pub fn Plan.of(tasks: [Task]) -> Plan {
     by_period: Assessment.of(by_period),
     proposal: match audsley.search(by_period) {
       :ranked(ranking) => :ranked(Assessment.of(ranking))
-      :stuck(rivals) => :stuck(rivals)
+      :stuck(rivals) => :stuck(Timing.of(rivals))
     },
   }
 }
@@ -49,9 +59,26 @@ pub fn Plan.verdict(self) -> Verdict {
   // A set that the old ranking passes is never called impossible.
   claim if @by_period.timing.passes() { result is not :no_ranking }
 
+  // Whatever the C module answered, a set is only called impossible if no ranking passes. The tasks
+  // that are blamed are in the set, and each of them misses below the others.
+  claim if result is :no_ranking { is_hopeless(@by_period.timing.ranking) }
+  claim if result is :no_ranking {
+    @proposal is :stuck(rivals)
+      and rivals.ranking.size > 0
+      and is_among(rivals.ranking, @by_period.timing.ranking)
+      and none_can_be_lowest(rivals.ranking)
+      and not rivals.has_overrun()
+  }
+
   if @by_period.objection() is some(objection) { return :rejected(objection) }
   match @proposal {
-    :stuck(_) => if @by_period.timing.passes() { :rejected(:contradictory) } else { :no_ranking }
+    :stuck(rivals) => {
+      if rivals.fault() is some(fault) { return :rejected(:among_rivals(fault)) }
+      if rivals.bounds[rivals.bounds.size - 1] is not none { return :rejected(:contradictory) }
+      proof audsley.last_rival_decides(rivals.ranking, @by_period.timing.ranking)
+      proof audsley.stuck_is_hopeless(rivals.ranking, @by_period.timing.ranking)
+      :no_ranking
+    }
     :ranked(new) => {
       if new.objection() is some(objection) { return :rejected(objection) }
       if new.timing.passes() { :accepted } else { :rejected(:contradictory) }

@@ -77,3 +77,24 @@ test "a set isn't called impossible when every answer is a wrong miss" {
   Legacy.response_time.answer_next(none)
   expect Plan.of([task("a", 1000, 1000)]).verdict() == :rejected(:as_given(:false_miss("a", 1000)))
 }
+
+test "a misled search isn't believed even if the old ranking misses too" {
+  for _ in 0..2 { Legacy.response_time.answer_next(none) }
+  expect Plan.of(late_input()).verdict() == :rejected(:contradictory)
+}
+
+test "nor is it believed if the C module repeats its wrong miss" {
+  var plan = Plan.of(late_input())
+  Legacy.response_times.answer_next([14, none])
+  plan.proposal = :stuck(Timing.of(late_input().reversed()))
+  expect plan.verdict() == :rejected(:among_rivals(:false_miss("fast", 7)))
+}
+
+test "the tasks that are blamed clash, and the others can all go below them" (seed: u32) {
+  tasks = small_set(seed)
+  :stuck(timing) = Plan.of(tasks).proposal else return
+  rivals = timing.ranking
+  expect plain.every_ranking(rivals).all(order => plain.bounds(order)[order.size - 1] is none)
+  expect plain.every_ranking(tasks.filter(row => not rivals.has(row)))
+    .any(below => { not plain.bounds(rivals + below)[rivals.size..].has(none) })
+}

@@ -11,7 +11,7 @@ pub fn describe(plan: Plan, verdict: Verdict, span: PositiveMicros?) -> Text {
   new = match plan.proposal {
     :ranked(assessment) => section(assessment, span)
     :stuck(rivals) => {
-      names = rivals.map(task => task.name).join(", ")
+      names = rivals.ranking.map(task => task.name).join(", ")
       "None. Whichever of these ranks lowest can miss its deadline: {names}\n"
     }
   }
@@ -69,6 +69,8 @@ fn conclusion(verdict: Verdict) -> Text {
     :rejected(:as_given(fault)) => "REJECTED: {explain(fault)}."
     :rejected(:at_margin(fault)) =>
       "REJECTED: with execution times at the margin, {explain(fault)}."
+    :rejected(:among_rivals(fault)) =>
+      "REJECTED: among the tasks that couldn't be placed, {explain(fault)}."
     :rejected(:contradictory) => "REJECTED: the C module's answers contradict each other."
   }
 }

@@ -2,16 +2,8 @@
 // lowest of them. It has all the others above it, and more tasks above it can only add work.
 part of audsley
 
-spec fn none_can_be_lowest(tasks: [Task]) -> Bool {
-  every at in 0..tasks.size { not meets_deadline(tasks[at], tasks.without(at)) }
-}
-
-spec fn is_among(few: [Task], many: [Task]) -> Bool {
-  every task: Task { few.count_of(task) <= many.count_of(task) }
-}
-
-proof fn stuck_is_hopeless(stuck: [Task], placed: [Task], tasks: [Task]) {
-  require stuck.size > 0, is_permutation(stuck + placed, tasks)
+pub proof fn stuck_is_hopeless(stuck: [Task], tasks: [Task]) {
+  require stuck.size > 0, is_among(stuck, tasks)
   claim if none_can_be_lowest(stuck) { is_hopeless(tasks) }
 
   if none_can_be_lowest(stuck) {
@@ -58,5 +50,27 @@ proof fn workload_grows(few: [Task], many: [Task], window: Int) {
     workload_grows(few.without(at), many[..many.size - 1], window)
   } else {
     workload_grows(few, many[..many.size - 1], window)
+  }
+}
+
+// A window in which one rival finishes below the others has room for all their work, and the last
+// rival can wait for at least as long.
+pub proof fn last_rival_decides(rivals: [Task], tasks: [Task]) {
+  require are_rivals(rivals, tasks)
+  require not meets_deadline(rivals[rivals.size - 1], rivals[..rivals.size - 1])
+  claim none_can_be_lowest(rivals)
+
+  prove every at in 0..rivals.size {
+    every response: model.Micros { not is_in_time(rivals[at], rivals.without(at), response) }
+  } by {
+    if is_in_time(rivals[at], rivals.without(at), response) {
+      last = rivals[rivals.size - 1]
+      window = response - rivals[at].jitter
+      prove response.ceil_div(rivals[at].period) == 1
+      prove workload(rivals, window) == workload(rivals.without(at), window) + rivals[at].execution
+      prove (window + last.jitter).ceil_div(last.period) == 1
+      prove workload(rivals, window) == workload(rivals[..rivals.size - 1], window) + last.execution
+      prove is_in_time(last, rivals[..rivals.size - 1], window + last.jitter)
+    }
   }
 }
