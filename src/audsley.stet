@@ -1,7 +1,7 @@
 // Audsley's algorithm: give the lowest free priority to a task that meets its deadline below all
 // the unplaced ones, and repeat. A response depends on which tasks are higher and not on their
 // order, so no choice ever has to be undone.
-import ./legacy { Legacy }
+import ./legacy { Legacy, was_always_right }
 import ./model { Task, is_in_time, meets_deadline, meets_deadlines, workload }
 
 part proofs/audsley
@@ -38,6 +38,11 @@ pub spec fn are_rivals(rivals: [Task], tasks: [Task]) -> Bool {
   rivals.size > 0 and is_among(rivals, tasks) and is_in_order_of_room(rivals)
 }
 
+// Each of `lower` meets its deadline, if they're ranked in this order below all of `higher`.
+pub spec fn fit_below(lower: [Task], higher: [Task]) -> Bool {
+  every at in 0..lower.size { meets_deadline(lower[at], higher + lower[..at]) }
+}
+
 // Each time that the C module reported a miss, the model agrees.
 pub spec fn every_miss_was_real() -> Bool {
   every Legacy.response_time(task, higher) returned bound {
@@ -53,6 +58,8 @@ pub fn search(tasks: [Task]) -> Search {
   // Unless the C module wrongly reports a miss, the search only gives up if no ranking passes. So
   // it can't lose a set that the old ranking passes.
   claim if result is :stuck(_) and every_miss_was_real() { is_hopeless(tasks) }
+  claim if result is :stuck(rivals) and every_miss_was_real() { none_can_be_lowest(rivals) }
+  claim if result is :ranked(ranking) and was_always_right() { meets_deadlines(ranking) }
 
   // Any task that fits would do. Preferring the one with the most time between its latest input and
   // its deadline also gives the largest margin.
@@ -61,12 +68,14 @@ pub fn search(tasks: [Task]) -> Search {
   while not unplaced.is_empty() {
     invariant is_permutation(unplaced + placed, tasks)
     invariant is_in_order_of_room(unplaced)
+    invariant if was_always_right() { fit_below(placed, unplaced) }
 
     lowest = find_lowest(unplaced) else {
       proof stuck_is_hopeless(unplaced, tasks)
       return :stuck(unplaced)
     }
 
+    proof placing_keeps_the_fit(unplaced, placed, lowest)
     placed.insert(0, unplaced.remove(lowest))
   }
 
@@ -76,6 +85,9 @@ pub fn search(tasks: [Task]) -> Search {
 // Finds the last of the tasks that meets its deadline below all the others.
 fn find_lowest(tasks: [Task]) -> Size? {
   claim if result is none and every_miss_was_real() { none_can_be_lowest(tasks) }
+  claim if result is some(at) {
+    at < tasks.size and (not was_always_right() or meets_deadline(tasks[at], tasks.without(at)))
+  }
 
   for at, task in reverse tasks {
     invariant if every_miss_was_real() {

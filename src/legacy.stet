@@ -1,5 +1,5 @@
 // The old C module, in legacy/. legacy.c answers the port by calling it.
-import ./model { Micros, Task }
+import ./model { Micros, Task, are_right_answers, is_right_answer }
 
 pub port Legacy {
   // The task's worst response below the tasks in `higher`, or none if it can miss its deadline.
@@ -12,6 +12,12 @@ pub port Legacy {
   // The old rule: shortest period first, with ties left in their order.
   rank_by_period(tasks: [Task]) readonly -> List<Task>
     guarded claim has_same_tasks(result, tasks)
+}
+
+// The model agrees with each bound and each miss that the C module has reported.
+pub spec fn was_always_right() -> Bool {
+  (every Legacy.response_time(task, higher) returned bound { is_right_answer(task, higher, bound) })
+    and every Legacy.response_times(ranking) returned bounds { are_right_answers(ranking, bounds) }
 }
 
 pub fn has_same_tasks(ranking: [Task], tasks: [Task]) -> Bool {

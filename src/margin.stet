@@ -1,6 +1,6 @@
 // Finds how far all of a ranking's execution times can grow together, in steps of 0.1%.
-import ./legacy { Legacy }
-import ./model { Task }
+import ./legacy { Legacy, was_always_right }
+import ./model { Task, meets_deadlines }
 import ./timing { Timing }
 
 // A scale is in thousandths, so this one changes nothing.
@@ -10,6 +10,10 @@ pub data Margin {
   scale: Int,  // The largest that passes. It's below `unscaled` if the ranking misses as it is.
   bottleneck: Text,  // A task that misses at the next step.
   timing: Timing,  // The ranking at that scale, so that the margin can be cross-checked too.
+}
+
+pub spec fn Margin.is_right(self) -> Bool {
+  @timing.is_right() and meets_deadlines(@timing.ranking)
 }
 
 // `grown` is `ranking` with each execution time scaled, and rounded up to a whole microsecond.
@@ -23,11 +27,14 @@ pub spec fn is_scaled(grown: [Task], ranking: [Task], scale: Int) -> Bool {
 // Returns none if the ranking misses even at the smallest scale, or has no tasks.
 pub fn find(ranking: [Task]) -> Margin? {
   claim if result is some(margin) { is_scaled(margin.timing.ranking, ranking, margin.scale) }
+  claim if result is some(margin) and was_always_right() { margin.is_right() }
 
   // A longer execution never shortens a response, so bisection finds the one boundary.
   densest = try ranking.min_by(largest_scale)
   var passing = 0, failing = largest_scale(densest) + 1, bottleneck = densest.name
   while passing + 1 < failing {
+    invariant if passing != 0 and was_always_right() { meets_deadlines(scaled(ranking, passing)) }
+
     middle = (passing + failing) / 2
     if Legacy.response_times(scaled(ranking, middle)).find(none) is some(missed) {
       failing = middle

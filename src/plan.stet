@@ -1,6 +1,6 @@
 // Ranks a task set both ways, and decides whether to accept the new ranking.
 import ./audsley { are_rivals, is_among, is_hopeless, none_can_be_lowest }
-import ./legacy { Legacy }
+import ./legacy { Legacy, was_always_right }
 import ./margin { Margin, is_scaled }
 import ./model { Task, meets_deadlines }
 import ./timing { Fault, Timing }
@@ -35,6 +35,9 @@ pub fn Plan.of(tasks: [Task]) -> Plan {
   claim is_permutation(result.by_period.timing.ranking, tasks)
   claim if result.proposal is :ranked(new) { is_permutation(new.timing.ranking, tasks) }
 
+  // Only a wrong answer from the C module can make a plan wrong.
+  claim if was_always_right() { result.is_right() }
+
   // Starting from the old ranking keeps its order wherever the search has no preference.
   by_period = Legacy.rank_by_period(tasks)
   Plan {
@@ -43,6 +46,13 @@ pub fn Plan.of(tasks: [Task]) -> Plan {
       :ranked(ranking) => :ranked(Assessment.of(ranking))
       :stuck(rivals) => :stuck(Timing.of(rivals))
     },
+  }
+}
+
+pub spec fn Plan.is_right(self) -> Bool {
+  @by_period.is_right() and match @proposal {
+    :ranked(new) => new.is_right() and meets_deadlines(new.timing.ranking)
+    :stuck(rivals) => rivals.is_right() and none_can_be_lowest(rivals.ranking)
   }
 }
 
@@ -55,6 +65,11 @@ pub fn Plan.verdict(self) -> Verdict {
   // Unless the result is rejected, both rankings' figures can be relied on.
   claim result is :rejected(_) or @by_period.is_sound()
   claim if @proposal is :ranked(new) { result is :rejected(_) or new.is_sound() }
+
+  // A plan that's right is never rejected. It's accepted if the old ranking passes, or any other.
+  claim if @is_right() { result is not :rejected(_) }
+  claim if @is_right() and meets_deadlines(@by_period.timing.ranking) { result is :accepted }
+  claim if @is_right() and not is_hopeless(@by_period.timing.ranking) { result is :accepted }
 
   // A set that the old ranking passes is never called impossible.
   claim if @by_period.timing.passes() { result is not :no_ranking }
@@ -88,8 +103,13 @@ pub fn Plan.verdict(self) -> Verdict {
 
 fn Assessment.of(ranking: [Task]) -> Assessment {
   claim result.timing.ranking == ranking
+  claim if was_always_right() { result.is_right() }
 
   Assessment { timing: Timing.of(ranking), margin: margin.find(ranking) }
+}
+
+pub spec fn Assessment.is_right(self) -> Bool {
+  @timing.is_right() and if @margin is some(found) { found.is_right() } else { true }
 }
 
 // Every bound and miss is right, no simulated response is longer than its bound, and every deadline
@@ -106,6 +126,7 @@ pub spec fn Assessment.is_sound(self) -> Bool {
 
 fn Assessment.objection(self) -> Objection? {
   claim if result is none { @is_sound() }
+  claim if @is_right() { result is none }
 
   if @timing.fault() is some(fault) { return :as_given(fault) }
   found = try @margin

@@ -1,6 +1,6 @@
 // A ranking's calculated bounds beside its simulated responses. Nothing is proved about the C that
 // calculates the bounds, so a bound or a miss only counts once it's been checked here.
-import ./legacy { Legacy }
+import ./legacy { Legacy, was_always_right }
 import ./model {
   Micros, Task, are_right_answers, is_in_time, is_right_answer, is_within_every_bound,
   meets_deadlines, workload,
@@ -26,6 +26,7 @@ pub type Fault =
 
 pub fn Timing.of(ranking: [Task]) -> Timing {
   claim result.ranking == ranking
+  claim if was_always_right() { result.is_right() }
 
   Timing {
     ranking,

@@ -74,3 +74,27 @@ pub proof fn last_rival_decides(rivals: [Task], tasks: [Task]) {
     }
   }
 }
+
+// The tasks that were placed earlier still have the same ones above them.
+proof fn placing_keeps_the_fit(unplaced: [Task], placed: [Task], lowest: Int) {
+  require 0 <= lowest < unplaced.size
+  claim if fit_below(placed, unplaced)
+      and meets_deadline(unplaced[lowest], unplaced.without(lowest)) {
+    fit_below([unplaced[lowest]] + placed, unplaced.without(lowest))
+  }
+
+  longer = [unplaced[lowest]] + placed
+  prove unplaced.without(lowest) + longer[..0] == unplaced.without(lowest)
+  prove every at in 1..longer.size {
+    if fit_below(placed, unplaced) {
+      meets_deadline(longer[at], unplaced.without(lowest) + longer[..at])
+    }
+  } by {
+    prove longer[..at] == [unplaced[lowest]] + placed[..at - 1]
+    fewer_above_is_easier(
+      placed[at - 1],
+      unplaced.without(lowest) + longer[..at],
+      unplaced + placed[..at - 1],
+    )
+  }
+}
