@@ -1,7 +1,9 @@
 // Finds how far all of a ranking's execution times can grow together, in steps of 0.1%.
 import ./legacy { Legacy, was_always_right }
-import ./model { Task, meets_deadlines }
+import ./model { Task, is_in_time, meets_deadline, meets_deadlines, workload }
 import ./timing { Timing }
+
+part proofs/margin
 
 // A scale is in thousandths, so this one changes nothing.
 pub const unscaled = 1000
@@ -24,19 +26,71 @@ pub spec fn is_scaled(grown: [Task], ranking: [Task], scale: Int) -> Bool {
   }
 }
 
+// The task at `at` misses its deadline at this scale, and at every larger one.
+spec fn misses_from(ranking: [Task], at: Int, least: Int) -> Bool {
+  0 <= at < ranking.size and every scale: Int {
+    every grown: List<Task> {
+      if scale >= least and is_scaled(grown, ranking, scale) {
+        not meets_deadline(grown[at], grown[..at])
+      }
+    }
+  }
+}
+
+// The bottleneck misses beyond the margin. With no margin, some task misses at every scale.
+pub spec fn is_largest(found: Margin?, ranking: [Task]) -> Bool {
+  ranking.size == 0 or any at in 0..ranking.size {
+    if found is some(margin) {
+      ranking[at].name == margin.bottleneck and misses_from(ranking, at, margin.scale + 1)
+    } else {
+      misses_from(ranking, at, 1)
+    }
+  }
+}
+
+// Each task is the same in both, but for an execution time that's no longer in `shorter`.
+spec fn is_no_longer(shorter: [Task], longer: [Task]) -> Bool {
+  shorter.size == longer.size and every at, task in longer {
+    shorter[at] == Task { ..task, execution: shorter[at].execution }
+      and shorter[at].execution <= task.execution
+  }
+}
+
+// Execution times needn't grow together, or all the way to the margin.
+pub proof fn less_growth_is_safe(shorter: [Task], longer: [Task]) {
+  claim if is_no_longer(shorter, longer) and meets_deadlines(longer) { meets_deadlines(shorter) }
+
+  prove every at in 0..longer.size {
+    if is_no_longer(shorter, longer) and meets_deadline(longer[at], longer[..at]) {
+      meets_deadline(shorter[at], shorter[..at])
+    }
+  } by {
+    shorter_is_easier(shorter, longer, at)
+  }
+}
+
 // Returns none if the ranking misses even at the smallest scale, or has no tasks.
 pub fn find(ranking: [Task]) -> Margin? {
   claim if result is some(margin) { is_scaled(margin.timing.ranking, ranking, margin.scale) }
   claim if result is some(margin) and was_always_right() { margin.is_right() }
+  claim if was_always_right() { is_largest(result, ranking) }
 
   // A longer execution never shortens a response, so bisection finds the one boundary.
   densest = try ranking.min_by(largest_scale)
   var passing = 0, failing = largest_scale(densest) + 1, bottleneck = densest.name
+  proof too_long_misses(ranking, densest, failing)
   while passing + 1 < failing {
     invariant if passing != 0 and was_always_right() { meets_deadlines(scaled(ranking, passing)) }
+    invariant 0 <= passing < failing
+    invariant if was_always_right() {
+      any at in 0..ranking.size {
+        ranking[at].name == bottleneck and misses_from(ranking, at, failing)
+      }
+    }
 
     middle = (passing + failing) / 2
     if Legacy.response_times(scaled(ranking, middle)).find(none) is some(missed) {
+      proof a_miss_stays(ranking, scaled(ranking, middle), missed, middle)
       failing = middle
       bottleneck = ranking[missed].name
     } else {

@@ -1,7 +1,7 @@
 // Ranks a task set both ways, and decides whether to accept the new ranking.
 import ./audsley { are_rivals, is_among, is_hopeless, none_can_be_lowest }
 import ./legacy { Legacy, was_always_right }
-import ./margin { Margin, is_scaled }
+import ./margin { Margin, is_largest, is_scaled }
 import ./model { Task, meets_deadlines }
 import ./timing { Fault, Timing }
 
@@ -37,6 +37,10 @@ pub fn Plan.of(tasks: [Task]) -> Plan {
 
   // Only a wrong answer from the C module can make a plan wrong.
   claim if was_always_right() { result.is_right() }
+
+  // Or make a margin smaller than it could be.
+  claim if was_always_right() { result.by_period.has_largest_margin() }
+  claim if was_always_right() and result.proposal is :ranked(new) { new.has_largest_margin() }
 
   // Starting from the old ranking keeps its order wherever the search has no preference.
   by_period = Legacy.rank_by_period(tasks)
@@ -103,7 +107,7 @@ pub fn Plan.verdict(self) -> Verdict {
 
 fn Assessment.of(ranking: [Task]) -> Assessment {
   claim result.timing.ranking == ranking
-  claim if was_always_right() { result.is_right() }
+  claim if was_always_right() { result.is_right() and result.has_largest_margin() }
 
   Assessment { timing: Timing.of(ranking), margin: margin.find(ranking) }
 }
@@ -111,6 +115,8 @@ fn Assessment.of(ranking: [Task]) -> Assessment {
 pub spec fn Assessment.is_right(self) -> Bool {
   @timing.is_right() and if @margin is some(found) { found.is_right() } else { true }
 }
+
+pub spec fn Assessment.has_largest_margin(self) -> Bool { is_largest(@margin, @timing.ranking) }
 
 // Every bound and miss is right, no simulated response is longer than its bound, and every deadline
 // is met at the margin.
