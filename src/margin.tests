@@ -27,9 +27,7 @@ test "the extreme times don't overflow" {
 }
 
 fn plain_bounds(ranking: [Task], thousandths: Int) -> List<Int?> {
-  var grown = copy ranking
-  for edit row in grown { row.execution = (row.execution * thousandths + 999) / 1000 }
-  plain.bounds(grown)
+  plain.bounds(plain.grown(ranking, thousandths))
 }
 
 test "the plain processor passes up to the margin, and misses a step beyond" (seed: u32) {

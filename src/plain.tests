@@ -57,6 +57,11 @@ pub fn bounds(ranking: [Task]) -> List<Int?> {
 
 pub fn passes(ranking: [Task]) -> Bool { bounds(ranking).all(bound => bound is not none) }
 
+// Scales every execution time, and rounds it up.
+pub fn grown(ranking: [Task], thousandths: Int) -> List<Task> {
+  ranking.map(task => Task { ..task, execution: (task.execution * thousandths + 999) / 1000 })
+}
+
 pub fn every_ranking(tasks: [Task]) -> List<List<Task>> {
   first = tasks.first() else return [[]]
   var rankings = List<List<Task>>()

@@ -8,6 +8,8 @@ import ./timing { Fault, Timing }
 
 // With no `span`, each timeline shows its whole simulation.
 pub fn describe(plan: Plan, verdict: Verdict, span: PositiveMicros?) -> Text {
+  claim result.ends_with("\n\n{conclusion(verdict)}\n")
+
   new = match plan.proposal {
     :ranked(assessment) => section(assessment, span)
     :stuck(rivals) => {
@@ -63,6 +65,11 @@ fn ranking_table(timing: Timing) -> Text {
 }
 
 fn conclusion(verdict: Verdict) -> Text {
+  // A reader who stops at the first word has the real verdict.
+  claim result.starts_with("ACCEPTED: ") == (verdict is :accepted)
+  claim result.starts_with("NO RANKING: ") == (verdict is :no_ranking)
+  claim result.starts_with("REJECTED: ") == (verdict is :rejected(_))
+
   match verdict {
     :accepted => "ACCEPTED: the new ranking meets every deadline, and the simulation agrees."
     :no_ranking => "NO RANKING: no order of priorities meets every deadline."

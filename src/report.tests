@@ -1,0 +1,62 @@
+import ./model { Task }
+import ./plain
+import ./samples { small_set, task }
+
+test conclusion {
+  :accepted                                     => "ACCEPTED: the new ranking meets every deadline, and the simulation agrees."
+  :no_ranking                                   => "NO RANKING: no order of priorities meets every deadline."
+  :rejected(:contradictory)                     => "REJECTED: the C module's answers contradict each other."
+  :rejected(:as_given(:unsafe_bound("a", 9)))   => "REJECTED: the model doesn't support the bound of 9 for a."
+  :rejected(:at_margin(:overrun("a", 9, 10)))   => "REJECTED: with execution times at the margin, a took at least 10 in the simulation, but its bound is 9."
+  :rejected(:among_rivals(:false_miss("a", 7))) => "REJECTED: among the tasks that couldn't be placed, a is said to miss its deadline, but met it in the simulation, at 7."
+}
+
+fn report_on(tasks: [Task], span: PositiveMicros? = none) -> Text {
+  plan = Plan.of(tasks)
+  describe(plan, plan.verdict(), span)
+}
+
+test "a ranking that no shrinking helps has no margin" {
+  expect report_on([task("a", 100, 50, jitter: 100)])
+    .contains("\nMargin: none, since it misses even at -99.9%\n")
+}
+
+test "a span cuts both timelines short" {
+  expect report_on([task("a", 100, 50)], 3).count("\na  ###\n") == 2
+}
+
+// Reads a ranking's table and margin back as an engineer would, checks them on the plain processor,
+// and returns the ranking.
+fn check_section(text: Str, tasks: [Task]) -> List<Task> {
+  lines = text.lines()[2..]
+  rows = lines[..tasks.size].map(line => line.words().list())
+  ranking = rows.map(
+    row => tasks.first_where(each_task => each_task.name == row[1]) else panic("it's a task")
+  )
+  expect ranking.sorted_by(row => row.name[..]) == tasks
+
+  for at, bound in plain.bounds(ranking) {
+    row = ranking[at]
+    times = "{row.period} {row.execution} {row.jitter} {row.deadline}"
+    responses = if bound is some(micros) { "{micros} {micros}" } else { "MISS {rows[at][7]}" }
+    expect rows[at].join(" ") == "{at + 1} {row.name} {times} {responses}"
+  }
+
+  percent = lines[tasks.size].words().get(1) else panic("the margin follows the table")
+  tenths = percent.replace(".", "").trim_suffix("%").to_int()
+  if tenths is some(growth) { expect plain.passes(plain.grown(ranking, 1000 + growth)) }
+  expect not plain.passes(plain.grown(ranking, 1000 + (tenths else -1000) + 1))
+  ranking
+}
+
+test "what's printed holds on the plain processor" (seed: u32) {
+  tasks = small_set(seed)
+  [old_text, new_text, _legend, last_line] =
+    report_on(tasks).split_text("\n\n").list() else panic("a report has four parts")
+  expect check_section(old_text, tasks) == tasks.sorted_by(row => row.period)
+  if plain.every_ranking(tasks).any(plain.passes) {
+    expect plain.passes(check_section(new_text, tasks)) and last_line.starts_with("ACCEPTED")
+  } else {
+    expect new_text.contains("\nNone. ") and last_line.starts_with("NO RANKING")
+  }
+}
