@@ -4,7 +4,9 @@
 import cli
 import io
 import system
-import ./model { PositiveMicros }
+import ./audsley { is_hopeless }
+import ./legacy { was_always_right }
+import ./model { PositiveMicros, meets_deadlines }
 import ./plan { Plan, Verdict }
 import ./report
 import ./task_file
@@ -34,6 +36,45 @@ fn run(options: Options) -> u8 {
   // A build script that only looks at the exit code can't miss a rejection.
   claim if result == 0 { last Plan.verdict returned :accepted }
 
+  // The one plan is of the tasks in the file that was named.
+  claim before io.reader_or_stdin(path) { path == options.file.path() }
+  claim before io.Reader.read_all(reader, _) {
+    any io.reader_or_stdin(_) returned opened { identical(reader, opened) }
+  }
+
+  claim before task_file.parse(bytes) { last io.Reader.read_all returned input and bytes == input }
+  claim before Plan.of(planned) { last task_file.parse returned tasks and planned == tasks }
+  claim task_file.parse.calls.size <= 1 and Plan.of.calls.size <= 1
+
+  // That plan and its own verdict are all that's printed, and the exit code says the same.
+  claim (result == 2)
+    == (io.reader_or_stdin failed _ or io.Reader.read_all failed _ or task_file.parse failed _)
+  claim (result == 4) == (io.write_stdout failed _)
+  claim if result != 2 and result != 4 {
+    last Plan.of returned plan
+      and io.printed() == report.describe(plan, plan.verdict(), options.span).bytes
+      and (result == 0) == (plan.verdict() is :accepted)
+      and (result == 1) == (plan.verdict() is :no_ranking)
+      and (result == 3) == (plan.verdict() is :rejected(_))
+  }
+
+  // Whatever the C module answers, 0 means that the new ranking has each of the file's tasks once
+  // and meets every deadline, and 1 means that no ranking does.
+  claim if result == 0 {
+    last task_file.parse returned tasks
+      and last Plan.of returned plan
+      and plan.proposal is :ranked(new)
+      and is_permutation(new.timing.ranking, tasks)
+      and meets_deadlines(new.timing.ranking)
+  }
+
+  claim if result == 1 { last task_file.parse returned tasks and is_hopeless(tasks) }
+
+  // If it answers correctly, a set that any ranking passes is accepted, unless the report is lost.
+  claim if was_always_right() and last task_file.parse returned tasks and not is_hopeless(tasks) {
+    result == 0 or result == 4
+  }
+
   input = io.reader_or_stdin(options.file.path()).read_all() catch e {
     return report_error(bad_input, "{e}")
   }
@@ -49,6 +90,12 @@ fn run(options: Options) -> u8 {
 }
 
 fn main() -> u8 {
+  claim before run(options) {
+    last cli.read<Options> returned given and identical(options, given)
+  }
+
+  claim if run called { last run returned code and result == code }
+
   options = cli.read<Options>("priorities") catch e { return cli.report(e) }
   run(options)
 }
