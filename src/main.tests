@@ -67,6 +67,14 @@ test "a bound that the simulation beats exits with 3" {
   )
 }
 
+test "a wrong miss exits with 3" {
+  Legacy.response_times.answer_next([none])
+  expect run_on(to_csv([task("a", 5, 1)])) == 3
+  expect Stdout.out.ends_with(
+    "\nREJECTED: a is said to miss its deadline, but met it in the simulation, at 1.\n"
+  )
+}
+
 test "a C module that contradicts itself exits with 3" {
   Legacy.response_time.answer_next(none)
   expect run_on(to_csv([task("a", 5, 1)])) == 3 and Stdout.out.contains("REJECTED")

@@ -32,8 +32,17 @@ pub fn Problem.message(self) -> Text {
   }
 }
 
+spec fn have_distinct_names(tasks: [Task]) -> Bool {
+  every later in 0..tasks.size {
+    every earlier in 0..later { tasks[earlier].name != tasks[later].name }
+  }
+}
+
 pub fn parse(bytes: [u8]) -> List<Task> {
   claim if succeeds { result.size > 0 }
+
+  // The report only has names to tell the tasks apart.
+  claim if succeeds { have_distinct_names(result) }
 
   text = bytes.utf8() else fail Problem.not_utf8
   var reader = open(text) catch e { fail Problem.not_csv(e) }
@@ -41,6 +50,8 @@ pub fn parse(bytes: [u8]) -> List<Task> {
 
   var tasks = List<Task>(), names = Set<Text>()
   while (reader.next() catch e { fail Problem.not_csv(e) }) {
+    invariant have_distinct_names(tasks) and every task in tasks { names.has(task.name) }
+
     task = read_task(reader)
     if names.has(task.name) { fail Problem.repeated_name(reader.line, task.name) }
     names.add(task.name)

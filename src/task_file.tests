@@ -1,9 +1,10 @@
-import ./samples { longest, small_set, task, to_csv }
+import ./samples { large_set, longest, small_set, task, to_csv }
 
 const header = "name,period_us,execution_us,deadline_us,jitter_us\n"
 
 test "what's written reads back" (seed: u32) {
-  expect parse(to_csv(small_set(seed))) == small_set(seed)
+  tasks = each(small_set(seed), large_set(seed))
+  expect parse(to_csv(tasks)) == tasks
 }
 
 test "columns may be reordered, padded, quoted or saved by a spreadsheet" {
@@ -17,6 +18,16 @@ test "a missing, misspelled or extra column is refused" {
   expect parse(
     header.replace(",jitter_us", each("", ",jiter_us", ",jitter_us,blocking_us"))
   ) fails :wrong_header
+}
+
+test "a column that's given twice is refused" {
+  expect parse(
+    header.replace("jitter_us", each("Period_us", "jitter_us,Jitter_us"))
+  ) fails :not_csv(csv.ParseError { line: 1, kind: :duplicate_column })
+}
+
+test "an execution time or a jitter beyond the deadline is left for the analysis" {
+  expect parse("{header}a,10,30,5,20") == [task("a", 10, 30, deadline: 5, jitter: 20)]
 }
 
 test "a time is a whole number that fits the C module" {
@@ -41,6 +52,15 @@ expect parse("{header}a,10,1,11,0") fails :deadline_after_period(2)
 expect parse("{header}a,10,1") fails :not_csv(_)
 expect parse(header) fails :no_tasks
 expect parse([0xff]) fails :not_utf8
+
+test Problem.message {
+  :not_utf8                    => "the file isn't UTF-8"
+  :no_tasks                    => "the file has no tasks"
+  :wrong_header                => "the header must have just these columns: {header.trim()}"
+  :bad_name(2)                 => "line 2: a name can't be blank or have control characters"
+  :bad_time(3, "period_us", 1) => "line 3: period_us must be a whole number from 1 to 4294967295"
+  :deadline_after_period(4)    => "line 4: the analysis doesn't cover a deadline that's longer than the period"
+}
 
 test "a damaged file is read or refused, without a panic" (position: u16, byte: u8?) {
   var bytes = concat([header, "\"a\",10,1,9,2\nb,20,3,20,0\n"])

@@ -21,6 +21,23 @@ cut -d ' ' -f 1 ranking | diff - priorities
 sed 1d many.csv | cut -d , -f 1 | sort > names
 cut -d ' ' -f 2 ranking | sort | diff - names
 
+# Two tasks that clash are picked out from all the others.
+printf '%s\n' left,20000,3,5,0 right,20000,3,5,0 >> many.csv
+code=0
+"$PROGRAM" many.csv > report || code=$?
+test "$code" = 1
+grep -q 'can miss its deadline: left, right$' report
+
+# A thousand tasks fill the processor exactly, and one more is too many.
+echo $header > full.csv
+seq 1000 | sed 's/.*/t&,7000,7,7000,0/' >> full.csv
+"$PROGRAM" full.csv > report
+test "$(grep -c '^Margin: +0.0% ' report)" = 2
+echo extra,7000,1,7000,0 >> full.csv
+code=0
+"$PROGRAM" full.csv > report || code=$?
+test "$code" = 1
+
 # The slow task gets a microsecond in each of the fast one's four million periods.
 printf '%s\n' $header fast,1000,999,1000,0 slow,$longest,4000000,$longest,0 > long.csv
 "$PROGRAM" long.csv > report
