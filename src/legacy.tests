@@ -26,6 +26,11 @@ test "the longest times don't overflow" {
   expect Legacy.response_time(task("a", longest, 1), [task("b", longest, 9, jitter: longest)]) == 19
 }
 
+test "bunched jobs that add up to more than 32 bits are a miss" {
+  bunched = task("b", longest, 2_000_000_000, jitter: longest)
+  expect Legacy.response_time(task("a", longest, 2_000_000_000), [bunched]) is none
+}
+
 test "a full processor is noticed without counting up to the deadline" {
   thirds = [task("a", 3, 1), task("b", 3, 1), task("c", 3, 1)]
   expect Legacy.response_time(task("d", longest - each(0..3), 1), thirds) is none

@@ -21,6 +21,11 @@ test "a ranking that no shrinking helps has no margin" {
     .contains("\nMargin: none, since it misses even at -99.9%\n")
 }
 
+test "every job that never finishes is marked, and no other" {
+  report = report_on([task("hog", 5, 5), task("b", 20, 2), task("c", 20, 3)])
+  expect report.lines()[2..5].map(line => line.words().last() else "") == ["5", ">=22", ">=23"]
+}
+
 test "a span cuts both timelines short" {
   expect report_on([task("a", 100, 50)], 3).count("\na  ###\n") == 2
 }
@@ -44,8 +49,15 @@ fn check_section(text: Str, tasks: [Task]) -> List<Task> {
 
   percent = lines[tasks.size].words().get(1) else panic("the margin follows the table")
   tenths = percent.replace(".", "").trim_suffix("%").to_int()
-  if tenths is some(growth) { expect plain.passes(plain.grown(ranking, 1000 + growth)) }
-  expect not plain.passes(plain.grown(ranking, 1000 + (tenths else -1000) + 1))
+  if tenths is some(growth) {
+    expect plain.passes(plain.grown(ranking, 1000 + growth))
+    bottleneck = ranking.find_where(row => lines[tasks.size].ends_with(" limited by {row.name}"))
+      else panic("it's a task")
+    expect plain.bounds(plain.grown(ranking, 1000 + growth + 1))[bottleneck] is none
+  } else {
+    expect not plain.passes(plain.grown(ranking, 1))
+  }
+
   ranking
 }
 
