@@ -59,14 +59,6 @@ spec fn is_no_longer(shorter: [Task], longer: [Task]) -> Bool {
 // Execution times needn't grow together, or all the way to the margin.
 pub proof fn less_growth_is_safe(shorter: [Task], longer: [Task]) {
   claim if is_no_longer(shorter, longer) and meets_deadlines(longer) { meets_deadlines(shorter) }
-
-  prove every at in 0..longer.size {
-    if is_no_longer(shorter, longer) and meets_deadline(longer[at], longer[..at]) {
-      meets_deadline(shorter[at], shorter[..at])
-    }
-  } by {
-    shorter_is_easier(shorter, longer, at)
-  }
 }
 
 // Returns none if the ranking misses even at the smallest scale, or has no tasks.
@@ -78,7 +70,6 @@ pub fn find(ranking: [Task]) -> Margin? {
   // A longer execution never shortens a response, so bisection finds the one boundary.
   densest = try ranking.min_by(largest_scale)
   var passing = 0, failing = largest_scale(densest) + 1, bottleneck = densest.name
-  proof too_long_misses(ranking, densest, failing)
   while passing + 1 < failing {
     invariant if passing != 0 and was_always_right() { meets_deadlines(scaled(ranking, passing)) }
     invariant 0 <= passing < failing

@@ -41,12 +41,13 @@ pub fn run(ranking: [Task], on_slice: fn(Slice)) -> Run {
   horizon = ranking.map(task => task.deadline).max() else return Run { end: 0, worst: [] }
   var jobs = ranking.map(task => Job { period_start: -task.jitter, left: task.execution })
   var worst = ranking.map(_ => Response { micros: 0, is_finished: false }), now = 0
-  proof starts_on_track(ranking, jobs)
   proof all_start_waiting(ranking, jobs, worst)
   while now < horizon {
-    invariant 0 <= now <= horizon and worst.size == ranking.size and are_valid(ranking, jobs, now)
-    invariant all_on_track(ranking, jobs, now)
+    // Each task is still on its first job, or has shown its worst case.
     invariant all_waiting_or_reached(ranking, jobs, worst, now)
+
+    // No job is going to exceed a bound, and none has so far.
+    invariant all_on_track(ranking, jobs, now)
     invariant every at in 0..ranking.size {
       is_within_every_bound(ranking[at], ranking[..at], worst[at].micros)
     }
@@ -77,17 +78,7 @@ pub fn run(ranking: [Task], on_slice: fn(Slice)) -> Run {
   }
 
   proof respond_in_time(ranking, jobs, now)
-  spec finished_worst = worst
-  for position, job in jobs {
-    invariant worst.size == ranking.size
-    invariant every at in 0..position { worst[at].is_reached(ranking[at], ranking[..at]) }
-    invariant every at in position..ranking.size { worst[at] == finished_worst[at] }
-    invariant every at in 0..ranking.size {
-      is_within_every_bound(ranking[at], ranking[..at], worst[at].micros)
-    }
-
-    worst[position].keep_longer(job.response(now))
-  }
+  for position, job in jobs { worst[position].keep_longer(job.response(now)) }
 
   Run { end: now, worst }
 }

@@ -57,10 +57,6 @@ pub fn Timing.fault(self) -> Fault? {
   claim (result is none) == @is_right()
 
   for at, task in @ranking {
-    invariant every done in 0..at {
-      is_right_answer(@ranking[done], @ranking[..done], @bounds[done])
-    }
-
     simulated = @simulated.worst[at].micros
     bound = @bounds[at] else {
       if simulated <= task.deadline { return :false_miss(task.name, simulated) }

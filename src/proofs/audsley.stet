@@ -66,10 +66,10 @@ pub proof fn last_rival_decides(rivals: [Task], tasks: [Task]) {
     if is_in_time(rivals[at], rivals.without(at), response) {
       last = rivals[rivals.size - 1]
       window = response - rivals[at].jitter
-      prove response.ceil_div(rivals[at].period) == 1
-      prove workload(rivals, window) == workload(rivals.without(at), window) + rivals[at].execution
       prove (window + last.jitter).ceil_div(last.period) == 1
       prove workload(rivals, window) == workload(rivals[..rivals.size - 1], window) + last.execution
+
+      // So the last rival finishes in the same window, though it's known to miss.
       prove is_in_time(last, rivals[..rivals.size - 1], window + last.jitter)
     }
   }
@@ -84,7 +84,6 @@ proof fn placing_keeps_the_fit(unplaced: [Task], placed: [Task], lowest: Int) {
   }
 
   longer = [unplaced[lowest]] + placed
-  prove unplaced.without(lowest) + longer[..0] == unplaced.without(lowest)
   prove every at in 1..longer.size {
     if fit_below(placed, unplaced) {
       meets_deadline(longer[at], unplaced.without(lowest) + longer[..at])

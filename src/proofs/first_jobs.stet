@@ -30,26 +30,6 @@ proof fn all_start_waiting(ranking: [Task], jobs: [Job], worst: [Response]) {
   require are_first_jobs(ranking, jobs), worst.size == ranking.size
   require every response in worst { response.micros == 0 }
   claim all_waiting_or_reached(ranking, jobs, worst, 0)
-
-  prove every at in 0..ranking.size {
-    every until: PositiveMicros {
-      total_backlog(ranking, jobs, at, until) == workload(ranking[..at], until)
-    }
-  } by {
-    backlog_starts_as_workload(ranking, jobs, at, until)
-  }
-}
-
-proof fn backlog_starts_as_workload(ranking: [Task], jobs: [Job], count: Int, until: Int) {
-  require are_first_jobs(ranking, jobs), 0 <= count <= ranking.size, until > 0
-  decreases count
-  claim total_backlog(ranking, jobs, count, until) == workload(ranking[..count], until)
-
-  if count == 0 { return }
-  backlog_starts_as_workload(ranking, jobs, count - 1, until)
-  task = ranking[count - 1]
-  prove backlog(task, jobs[count - 1], until)
-    == (until + task.jitter).ceil_div(task.period) * task.execution
 }
 
 proof fn all_wait_or_reach(

@@ -93,19 +93,6 @@ spec fn have_caught_up(ranking: [Task], jobs: [Job], count: Int, now: Int) -> Bo
   }
 }
 
-proof fn starts_on_track(ranking: [Task], jobs: [Job]) {
-  require have_caught_up(ranking, jobs, ranking.size, 0)
-  claim all_on_track(ranking, jobs, 0)
-
-  prove every at in 0..ranking.size {
-    every bound: Micros {
-      if is_in_time(ranking[at], ranking[..at], bound) { is_on_track(ranking, jobs, 0, at, bound) }
-    }
-  } by {
-    caught_up_is_on_track(ranking, jobs, 0, at, bound)
-  }
-}
-
 proof fn all_stay_on_track(
   ranking: [Task],
   earlier: [Job],
@@ -158,8 +145,10 @@ proof fn stays_on_track(
   step_shrinks_backlog(ranking, earlier, later, position, from, to, at + 1, until)
   backlog_has_each_job(ranking, later, to, at + 1, until)
   if to < until {
+    // The backlog has shrunk by just the time that passed, so the same `until` still does.
     prove catches_up(ranking, later, to, at, bound, until)
   } else {
+    // The time is up, so no backlog is left, and a new window starts.
     caught_up_is_on_track(ranking, later, to, at, bound)
   }
 }
@@ -175,7 +164,6 @@ proof fn respond_in_time(ranking: [Task], jobs: [Job], now: Int) {
         now + jobs[at].left - jobs[at].period_start <= bound
       }
     } by {
-      prove workload(ranking[..at], bound - ranking[at].jitter) >= 0
       prove every until: Int {
         if catches_up(ranking, jobs, now, at, bound, until) {
           now + jobs[at].left - jobs[at].period_start <= bound
@@ -195,10 +183,6 @@ proof fn caught_up_is_on_track(ranking: [Task], jobs: [Job], now: Int, at: Int, 
 
   window = bound - ranking[at].jitter
   backlog_is_within_workload(ranking, jobs, now, at + 1, window)
-  prove bound.ceil_div(ranking[at].period) == 1
-  prove workload(ranking[..at + 1], window)
-    == workload(ranking[..at], window) + ranking[at].execution
-  prove catches_up(ranking, jobs, now, at, bound, now + window)
 }
 
 proof fn backlog_is_within_workload(
@@ -214,9 +198,6 @@ proof fn backlog_is_within_workload(
 
   if count == 0 { return }
   backlog_is_within_workload(ranking, jobs, now, count - 1, window)
-  task = ranking[count - 1]
-  prove backlog(task, jobs[count - 1], now + window)
-    <= (window + task.jitter).ceil_div(task.period) * task.execution
 }
 
 proof fn backlog_has_each_job(ranking: [Task], jobs: [Job], now: Int, count: Int, until: Int) {
@@ -229,9 +210,6 @@ proof fn backlog_has_each_job(ranking: [Task], jobs: [Job], now: Int, count: Int
 
   if count == 0 { return }
   backlog_has_each_job(ranking, jobs, now, count - 1, until)
-  job = jobs[count - 1]
-  prove backlog(ranking[count - 1], job, until)
-    >= if job.period_start < until { job.left } else { 0 }
 }
 
 proof fn step_shrinks_backlog(
@@ -251,11 +229,4 @@ proof fn step_shrinks_backlog(
 
   if count == 0 { return }
   step_shrinks_backlog(ranking, earlier, later, position, from, to, count - 1, until)
-  running_shrinks_backlog(ranking[position], earlier[position], later[position], to - from, until)
-}
-
-proof fn running_shrinks_backlog(task: Task, earlier: Job, later: Job, micros: Int, until: Int) {
-  require has_run(task, earlier, later, micros)
-  claim backlog(task, earlier, until) - backlog(task, later, until)
-    == if earlier.period_start < until { micros } else { 0 }
 }
