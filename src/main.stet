@@ -94,7 +94,7 @@ fn main() -> u8 {
     last cli.read<Options> returned given and identical(options, given)
   }
 
-  claim if run called { last run returned code and result == code }
+  claim cli.read<Options> failed _ or (last run returned code and result == code)
 
   options = cli.read<Options>("priorities") catch e { return cli.report(e) }
   run(options)
