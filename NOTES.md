@@ -26,3 +26,5 @@
 - Columns may come in any order and any letter case, and spaces around a cell are ignored. Names
   must differ, and can't be blank or have control characters. A file with no tasks is refused.
 - A rejected result is still printed in full, so that the disagreement can be looked into.
+- A miss that the simulation doesn't show rejects the result, as a wrong bound does. So does a search
+  that gave up although one of its remaining tasks fits below the others.

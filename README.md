@@ -69,28 +69,52 @@ times apart can take about a minute.
 
 ## What's proved
 
-Here "meets its deadline" means the standard response-time inequality, in src/model.stet. Nothing is
-proved about the C code, so its answers are checked on every run.
+Here "meets its deadline" means the standard response-time inequality, in src/model.stet. The proofs
+start from the tasks that were read from the file. They cover runs that finish: it isn't proved that
+every run ends, or that none panics, which exits with 101.
 
-- The search gives each task exactly one priority, which no other has. That the old ranking has each
-  task once is checked on every run.
-- An accepted ranking meets every deadline. Unless the result is rejected, so does each ranking at
-  its margin. Both hold because every bound is checked against the inequality on every run, by a
-  check that's proved exact.
+Nothing is proved about the C code. Each bound and miss in a table is **checked on every run**,
+against the inequality and the simulation. That check is proved to find every wrong answer, and to
+fault no right one. It allows a bound that's safe but longer than it need be. That the old ranking
+has each task once is also checked on every run.
+
+Whatever the C module answers, and thanks to those checks:
+
+- The new ranking gives each task exactly one priority, which no other has. No two tasks have the
+  same name.
+- An accepted ranking meets every deadline.
+- Unless the result is rejected, each ranking meets every deadline at its margin, and so with any
+  shorter execution times.
 - A simulated response that's longer than its bound rejects the result, in either ranking, as given
-  or at its margin. A task set only exits with 0 if it's accepted.
-- As long as the C module never wrongly reports a miss, the search only gives up when no ranking
-  passes, the old one included. Whatever the module answers, a set that it passed with the old
-  ranking is never called impossible. That's checked on every run.
+  or at its margin.
+- NO RANKING means that no order of priorities passes, the old one included. The tasks that are
+  blamed are from the set, and each of them misses when it's below the others.
+- A simulated response is the shortest one that satisfies the inequality, or is past the deadline if
+  none does.
+- Once the command line and the file are read, the command prints one report, of the plan for that
+  file's tasks. The report ends with that plan's verdict, whose first words and exit code agree with
+  it. If it can't be written, the exit code is 4.
+
+As long as the C module's bounds and misses are right:
+
+- A set is accepted whenever the old ranking or any other passes, and no result is rejected.
+- A margin is the largest that passes, and the task that limits it misses at every larger one. This
+  isn't checked as it runs, so a wrong miss could make a margin look smaller than it is.
 
 ## What's only tested
 
-These are compared with a plain processor that runs a microsecond at a time, on generated sets:
+These are compared with a plain processor that runs a microsecond at a time, on generated sets of up
+to five tasks:
 
 - The C module's bounds are the true worst responses, and other timings of the inputs don't beat
-  them. This is also what ties the inequality to a running schedule.
-- With the real C module, a set is accepted whenever the old ranking or any other passes.
-- A margin is the largest that passes, and no ranking has a larger one than the new ranking.
-- The simulation and its timeline.
+  them. Only this ties the inequality to every schedule that the model allows.
+- The simulation runs the jobs that a processor would, and the timeline shows them.
+- No ranking has a larger margin than the new one.
+- Every task that isn't blamed for NO RANKING fits below those that are.
+- The printed rankings, bounds and margins, which a test reads back from the report.
 
-Reading the file and wording the report have tests of their own.
+The C module is also tested against the simulation on sets of up to 40 tasks with times of up to 32
+bits, at deadlines that are only just met, and on a processor that's exactly full. That it ranks by
+period is tested too. Scripts run the built program on thousands of tasks.
+
+Reading the file's columns and times, and the rest of the report's wording, have tests of their own.
