@@ -62,6 +62,22 @@ test "a margin that rests on a wrong answer rejects the result" {
   expect Plan.of([task("a", 100, 10, jitter: 90)]).verdict() == :rejected(:contradictory)
 }
 
+test "a margin that a wrong miss has cut short rejects the result" {
+  // The table's bound is right. The next answer is for five times the work, which also fits.
+  Legacy.response_times.answer_next([10])
+  Legacy.response_times.answer_next([none])
+  expect Plan.of([task("a", 100, 10)]).verdict() is :rejected(_)
+}
+
+test "a ranking that passes isn't accepted with no margin at all" {
+  // Bisection takes 13 misses to get down to the smallest scale.
+  Legacy.response_times.answer_next([10])
+  for _ in 0..13 { Legacy.response_times.answer_next([none]) }
+  plan = Plan.of([task("a", 100, 10)])
+  expect plan.by_period.margin is none
+  expect plan.verdict() is :rejected(_)
+}
+
 test "a search that was misled into a ranking isn't accepted" {
   Legacy.response_time.answer_next(5)
   expect Plan.of([task("a", 5, 6)]).verdict() == :rejected(:contradictory)
