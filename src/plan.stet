@@ -118,11 +118,12 @@ pub spec fn Assessment.is_right(self) -> Bool {
 
 pub spec fn Assessment.has_largest_margin(self) -> Bool { is_largest(@margin, @timing.ranking) }
 
-// Every bound and miss is right, no simulated response is longer than its bound, and every deadline
-// is met at the margin.
+// Every bound and miss is right, no simulated response is longer than its bound, and the margin is
+// the largest at which every deadline is met.
 pub spec fn Assessment.is_sound(self) -> Bool {
   @timing.is_right()
     and not @timing.has_overrun()
+    and @has_largest_margin()
     and if @margin is some(found) {
       not found.timing.has_overrun() and meets_deadlines(found.timing.ranking)
     } else {
