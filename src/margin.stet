@@ -1,7 +1,7 @@
 // Finds how far all of a ranking's execution times can grow together, in steps of 0.1%.
 import ./legacy { Legacy, was_always_right }
 import ./model { Task, is_in_time, meets_deadline, meets_deadlines, workload }
-import ./timing { Timing }
+import ./timing { Timing, is_real_miss }
 
 part proofs/margin
 
@@ -91,6 +91,30 @@ pub fn find(ranking: [Task]) -> Margin? {
 
   if passing == 0 { return none }
   Margin { scale: passing, bottleneck, timing: Timing.of(scaled(ranking, passing)) }
+}
+
+// Bisection takes the C module's word for each miss. This checks the one that decided the margin.
+pub fn has_real_limit(found: Margin?, ranking: [Task]) -> Bool {
+  claim result == is_largest(found, ranking)
+
+  next = if found is some(margin) { margin.scale + 1 } else { 1 }
+  for at, task in ranking {
+    if found is some(margin) and task.name != margin.bottleneck { continue }
+    if misses_at(ranking, at, next) { return true }
+  }
+
+  ranking.is_empty()
+}
+
+fn misses_at(ranking: [Task], at: Size, scale: Int) -> Bool {
+  require at < ranking.size
+  claim result == misses_from(ranking, at, scale)
+
+  // No ranking can grow so far that an execution time is longer than any deadline can be.
+  if ranking.any(task => task.execution * scale > unscaled * Int(u32.max_value())) { return true }
+  grown = scaled(ranking, scale)
+  proof a_miss_stays(ranking, grown, at, scale)
+  is_real_miss(grown[at], grown[..at])
 }
 
 // Beyond this scale, the task's execution alone is longer than its deadline.

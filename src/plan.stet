@@ -28,6 +28,7 @@ pub type Objection =
   | as_given(Fault)
   | at_margin(Fault)
   | among_rivals(Fault)
+  | margin_too_small
   | contradictory  // The C module both passed and failed the same tasks.
 
 pub fn Plan.of(tasks: [Task]) -> Plan {
@@ -37,10 +38,6 @@ pub fn Plan.of(tasks: [Task]) -> Plan {
 
   // Only a wrong answer from the C module can make a plan wrong.
   claim if was_always_right() { result.is_right() }
-
-  // Or make a margin smaller than it could be.
-  claim if was_always_right() { result.by_period.has_largest_margin() }
-  claim if was_always_right() and result.proposal is :ranked(new) { new.has_largest_margin() }
 
   // Starting from the old ranking keeps its order wherever the search has no preference.
   by_period = Legacy.rank_by_period(tasks)
@@ -107,13 +104,15 @@ pub fn Plan.verdict(self) -> Verdict {
 
 fn Assessment.of(ranking: [Task]) -> Assessment {
   claim result.timing.ranking == ranking
-  claim if was_always_right() { result.is_right() and result.has_largest_margin() }
+  claim if was_always_right() { result.is_right() }
 
   Assessment { timing: Timing.of(ranking), margin: margin.find(ranking) }
 }
 
 pub spec fn Assessment.is_right(self) -> Bool {
-  @timing.is_right() and if @margin is some(found) { found.is_right() } else { true }
+  @timing.is_right()
+    and @has_largest_margin()
+    and if @margin is some(found) { found.is_right() } else { true }
 }
 
 pub spec fn Assessment.has_largest_margin(self) -> Bool { is_largest(@margin, @timing.ranking) }
@@ -136,6 +135,7 @@ fn Assessment.objection(self) -> Objection? {
   claim if @is_right() { result is none }
 
   if @timing.fault() is some(fault) { return :as_given(fault) }
+  if not margin.has_real_limit(@margin, @timing.ranking) { return :margin_too_small }
   found = try @margin
   if found.timing.fault() is some(fault) { return :at_margin(fault) }
   if found.timing.passes() { none } else { :contradictory }

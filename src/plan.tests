@@ -1,5 +1,5 @@
 import ./plain
-import ./samples { full_set, large_set, late_input, small_set, task }
+import ./samples { full_set, large_set, late_input, longest, small_set, task }
 
 test "a set is accepted if the old ranking passes, or any other does" (seed: u32) {
   tasks = small_set(seed)
@@ -66,7 +66,7 @@ test "a margin that a wrong miss has cut short rejects the result" {
   // The table's bound is right. The next answer is for five times the work, which also fits.
   Legacy.response_times.answer_next([10])
   Legacy.response_times.answer_next([none])
-  expect Plan.of([task("a", 100, 10)]).verdict() is :rejected(_)
+  expect Plan.of([task("a", 100, 10)]).verdict() == :rejected(:margin_too_small)
 }
 
 test "a ranking that passes isn't accepted with no margin at all" {
@@ -75,7 +75,24 @@ test "a ranking that passes isn't accepted with no margin at all" {
   for _ in 0..13 { Legacy.response_times.answer_next([none]) }
   plan = Plan.of([task("a", 100, 10)])
   expect plan.by_period.margin is none
-  expect plan.verdict() is :rejected(_)
+  expect plan.verdict() == :rejected(:margin_too_small)
+}
+
+test "a margin that's blamed on the wrong task rejects the result" {
+  var plan = Plan.of([task("a", 10_000, 2500), task("b", 20_000, 5000)])
+  if edit plan.by_period.margin is some(found) { found.bottleneck = "a" }
+  expect plan.verdict() == :rejected(:margin_too_small)
+}
+
+test "a margin is confirmed when its next step fills the processor, or passes 32 bits" {
+  plan = Plan.of(
+    each(
+      [task("a", 2, 1), task("b", longest, 1)],
+      [task("a", longest, 1), task("b", longest, longest - 1)],
+    )
+  )
+  expect plan.verdict() == :accepted
+  expect plan.by_period.margin?.scale == 1000 and plan.by_period.margin?.bottleneck == "b"
 }
 
 test "a search that was misled into a ranking isn't accepted" {

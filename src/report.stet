@@ -78,6 +78,8 @@ fn conclusion(verdict: Verdict) -> Text {
       "REJECTED: with execution times at the margin, {explain(fault)}."
     :rejected(:among_rivals(fault)) =>
       "REJECTED: among the tasks that couldn't be placed, {explain(fault)}."
+    :rejected(:margin_too_small) =>
+      "REJECTED: the model doesn't show the miss that limits a margin."
     :rejected(:contradictory) => "REJECTED: the C module's answers contradict each other."
   }
 }

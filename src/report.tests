@@ -5,6 +5,7 @@ import ./samples { small_set, task }
 test conclusion {
   :accepted                                     => "ACCEPTED: the new ranking meets every deadline, and the simulation agrees."
   :no_ranking                                   => "NO RANKING: no order of priorities meets every deadline."
+  :rejected(:margin_too_small)                  => "REJECTED: the model doesn't show the miss that limits a margin."
   :rejected(:contradictory)                     => "REJECTED: the C module's answers contradict each other."
   :rejected(:as_given(:unsafe_bound("a", 9)))   => "REJECTED: the model doesn't support the bound of 9 for a."
   :rejected(:at_margin(:overrun("a", 9, 10)))   => "REJECTED: with execution times at the margin, a took at least 10 in the simulation, but its bound is 9."

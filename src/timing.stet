@@ -3,9 +3,14 @@
 import ./legacy { Legacy, was_always_right }
 import ./model {
   Micros, Task, are_right_answers, is_in_time, is_right_answer, is_within_every_bound,
-  meets_deadlines, workload,
+  meets_deadline, meets_deadlines, workload,
 }
 import ./simulation { Run }
+
+part proofs/timing
+
+// A load is a share of the processor, with 64 binary places.
+const whole_processor: i128 = 1 << 64
 
 pub type Timing {
   pub readonly ranking: List<Task>,
@@ -76,12 +81,55 @@ fn is_safe_bound(task: Task, higher: [Task], bound: Micros) -> Bool {
 
   if bound <= task.jitter or bound > task.deadline { return false }
   window = bound - task.jitter
-  var demand = i128(task.execution)
-  for at, other in higher {
-    invariant demand == task.execution + workload(higher[..at], window)
+  demand(task, higher, window) <= window
+}
 
-    demand += i128((window + other.jitter).ceil_div(other.period)) * other.execution
+// Checks a miss without a simulation, which plays every job up to the longest deadline if the
+// processor is overloaded.
+pub fn is_real_miss(task: Task, higher: [Task]) -> Bool {
+  claim result == not meets_deadline(task, higher)
+
+  if is_overloaded(task, higher) { return true }
+  room = task.deadline - task.jitter
+
+  // A window that's too short for its demand rules out every other that's shorter than that demand.
+  var window: Micros = task.execution
+  loop {
+    invariant 0 < window <= room and is_within_every_bound(task, higher, window + task.jitter)
+
+    needed = demand(task, higher, window)
+    if needed <= window { return false }
+    proof demand_is_within_every_bound(task, higher, window)
+    if needed > room { return true }
+    window = Int(needed)
+  }
+}
+
+fn demand(task: Task, higher: [Task], window: Micros) -> i128 {
+  claim result == task.execution + workload(higher, window)
+
+  var total = i128(task.execution)
+  for at, other in higher {
+    invariant total == task.execution + workload(higher[..at], window)
+
+    total += i128((window + other.jitter).ceil_div(other.period)) * other.execution
   }
 
-  demand <= window
+  total
+}
+
+// The higher tasks' average load alone leaves the task too little of its room. On a full processor,
+// the windows might only find that out a microsecond at a time.
+fn is_overloaded(task: Task, higher: [Task]) -> Bool {
+  claim if result { not meets_deadline(task, higher) }
+
+  var free = whole_processor
+  for at, other in higher {
+    invariant free == whole_processor - load(higher[..at])
+
+    free -= whole_processor * other.execution / other.period
+  }
+
+  proof overload_is_a_miss(task, higher)
+  max(free, 0) * (task.deadline - task.jitter) < whole_processor * task.execution
 }

@@ -1,5 +1,5 @@
 import ./plain
-import ./samples { longest, small_set, task }
+import ./samples { full_set, large_set, longest, small_set, task }
 
 // The true bounds are 3 and 10. A second job of "a" becomes ready at 10.
 fn with_bound(bound: Micros?) -> Timing {
@@ -41,4 +41,23 @@ test "checking a bound doesn't overflow" {
 test "the real C module's bounds have no faults" (seed: u32) {
   timing = Timing.of(small_set(seed))
   expect timing.fault() is none and timing.passes() == plain.passes(timing.ranking)
+}
+
+test "a miss is real just when the plain processor shows it" (seed: u32) {
+  ranking = small_set(seed)
+  for at, bound in plain.bounds(ranking) {
+    expect is_real_miss(ranking[at], ranking[..at]) == (bound is none)
+  }
+}
+
+test "the real C module's misses are confirmed, with times of any size" (seed: u32) {
+  ranking = each(large_set(seed), full_set(seed)) + [task("extra", longest, 1)]
+  for at, bound in Legacy.response_times(ranking) {
+    expect is_real_miss(ranking[at], ranking[..at]) == (bound is none)
+  }
+}
+
+test "a miss on a full processor is confirmed without counting up to the deadline" {
+  higher = List.filled(3, each(task("third", 3, 1), task("heavy", 1, longest, jitter: longest)))
+  expect is_real_miss(task("a", longest, 1), higher)
 }

@@ -1,0 +1,54 @@
+// Why a miss can be confirmed without trying every window. A longer window never has less work, and
+// no window has less than the tasks' average load would put in it.
+part of timing
+
+// Each task's share is rounded down.
+spec fn load(tasks: [Task]) -> Int {
+  tasks.sum(task => whole_processor * task.execution / task.period)
+}
+
+proof fn demand_is_within_every_bound(task: Task, higher: [Task], window: Int) {
+  require window > 0, is_within_every_bound(task, higher, window + task.jitter)
+  claim is_within_every_bound(task, higher, task.execution + workload(higher, window) + task.jitter)
+
+  prove every bound: Micros {
+    if is_in_time(task, higher, bound) {
+      task.execution + workload(higher, window) + task.jitter <= bound
+    }
+  } by {
+    longer_has_more_work(higher, window, bound - task.jitter)
+  }
+}
+
+proof fn longer_has_more_work(tasks: [Task], shorter: Int, longer: Int) {
+  require 0 <= shorter <= longer
+  decreases tasks.size
+  claim workload(tasks, shorter) <= workload(tasks, longer)
+
+  if tasks.size > 0 {
+    longer_has_more_work(tasks[..tasks.size - 1], shorter, longer)
+  }
+}
+
+proof fn overload_is_a_miss(task: Task, higher: [Task]) {
+  claim every bound: Micros {
+    if is_in_time(task, higher, bound) {
+      max(whole_processor - load(higher), 0) * (task.deadline - task.jitter)
+        >= whole_processor * task.execution
+    }
+  } by {
+    work_is_at_least_the_load(higher, bound - task.jitter)
+  }
+}
+
+proof fn work_is_at_least_the_load(tasks: [Task], window: Int) {
+  require window >= 0
+  decreases tasks.size
+  claim whole_processor * workload(tasks, window) >= load(tasks) * window
+
+  last = tasks.last() else return
+  work_is_at_least_the_load(tasks[..tasks.size - 1], window)
+  jobs = (window + last.jitter).ceil_div(last.period)
+  share = whole_processor * last.execution / last.period
+  prove share * window <= share * last.period * jobs <= whole_processor * last.execution * jobs
+}
