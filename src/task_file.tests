@@ -48,6 +48,14 @@ test "a name is printable, and belongs to one task" {
   expect parse("{header}a,10,1,10,0\n a ,20,1,20,0") fails :repeated_name(3, "a")
 }
 
+test "a name that can't be seen is blank" {
+  expect parse("{header}\u{200b},10,1,10,0") fails :bad_name(2)
+}
+
+test "a byte-order mark from a second file doesn't make a new name" {
+  expect parse("{header}a,10,1,10,0\n\u{feff}a,20,1,20,0") fails :repeated_name(3, _)
+}
+
 expect parse("{header}a,10,1,11,0") fails :deadline_after_period(2)
 expect parse("{header}a,10,1") fails :not_csv(_)
 expect parse(header) fails :no_tasks
