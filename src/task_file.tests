@@ -56,6 +56,34 @@ test "a byte-order mark from a second file doesn't make a new name" {
   expect parse("{header}a,10,1,10,0\n\u{feff}a,20,1,20,0") fails :repeated_name(3, _)
 }
 
+fn parse_names(names: [Text]) -> List<Task> {
+  parse(to_csv(names.map(name => task("\"{name}\"", 10, 1))))
+}
+
+test "no invisible character or kind of space tells names apart" {
+  ranges = unicode.property_ranges(each("Default_Ignorable_Code_Point", "White_Space"))
+    else panic("it's a property")
+  for range in ranges.chunks(2) {
+    for code in range[0]..=range[1] {
+      unseen = Char.of(u32(code)) else panic("it's a character")
+      expect parse_names(["{unseen} {unseen}"]) fails :bad_name(2)
+      for other in ["{unseen}a b", "a {unseen}b", "a b{unseen}"] {
+        expect parse_names(["a b", other]) fails :bad_name(3) | :repeated_name(3, _)
+      }
+    }
+  }
+}
+
+test "an accent is the same however it's typed" {
+  letter = Char(each(u8(0xe8)..=u8(0xef)))
+  expect parse_names(["{letter}", unicode.nfd("{letter}")]) fails :repeated_name(3, _)
+}
+
+test "names that a reader can tell apart are all kept, just as they're written" {
+  names: List<Text> = ["ab", "a b", "AB", "#ab", "áb", "制动", "name", "1", "a\u{200c}c"]
+  expect parse_names(names).map(row => row.name) == names
+}
+
 expect parse("{header}a,10,1,11,0") fails :deadline_after_period(2)
 expect parse("{header}a,10,1") fails :not_csv(_)
 expect parse(header) fails :no_tasks
