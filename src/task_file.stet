@@ -34,7 +34,9 @@ pub fn Problem.message(self) -> Text {
 
 spec fn have_distinct_names(tasks: [Task]) -> Bool {
   every later in 0..tasks.size {
-    every earlier in 0..later { tasks[earlier].name != tasks[later].name }
+    every earlier in 0..later {
+      appearance(tasks[earlier].name) != appearance(tasks[later].name)
+    }
   }
 }
 
@@ -50,11 +52,11 @@ pub fn parse(bytes: [u8]) -> List<Task> {
 
   var tasks = List<Task>(), names = Set<Text>()
   while (reader.next() catch e { fail Problem.not_csv(e) }) {
-    invariant have_distinct_names(tasks) and every task in tasks { names.has(task.name) }
+    invariant have_distinct_names(tasks)
+      and every task in tasks { names.has(appearance(task.name)) }
 
     task = read_task(reader)
-    if names.has(task.name) { fail Problem.repeated_name(reader.line, task.name) }
-    names.add(task.name)
+    if not names.add(appearance(task.name)) { fail Problem.repeated_name(reader.line, task.name) }
     tasks.push(task)
   }
 
@@ -70,7 +72,7 @@ fn open(text: Str) -> csv.Reader {
 
 fn read_task(row: csv.Reader) -> Task {
   name = cell(row, "name")
-  if name.is_empty() or name.chars.any(char => char.is_unsafe_to_print()) {
+  if appearance(name).is_empty() or name.chars.any(char => char.is_unsafe_to_print()) {
     fail Problem.bad_name(row.line)
   }
 
@@ -80,6 +82,13 @@ fn read_task(row: csv.Reader) -> Task {
   jitter = read_time(row, "jitter_us", least: 0)
   if deadline > period { fail Problem.deadline_after_period(row.line) }
   Task { name, period, execution, deadline, jitter }
+}
+
+// What a reader sees of a name: not its invisible characters, or how its spaces and accents are
+// typed.
+fn appearance(name: Str) -> Text {
+  visible = unicode.split_where(name, unicode.is_default_ignorable).join("")
+  unicode.nfc(unicode.words(visible).join(" "))
 }
 
 fn read_time(row: csv.Reader, column: Str, least: Micros) -> Micros {
