@@ -13,6 +13,16 @@ test "columns may be reordered, padded, quoted or saved by a spreadsheet" {
   expect parse(text) == [task("a, b", 10, 2, deadline: 9, jitter: 1)]
 }
 
+test "spaces around a quoted cell are ignored too" {
+  expect parse("{header} \"a, b\" , \"10\",\t\"2\",9,\"1\" \n")
+    == [task("a, b", 10, 2, deadline: 9, jitter: 1)]
+}
+
+test "the header may have the same spaces as any other row" {
+  text = "{header}a,10,1,10,0".replace(",", ",{each(" ", "\t", "\u{a0}", "\u{3000}")}")
+  expect parse(text) == [task("a", 10, 1)]
+}
+
 test "a missing, misspelled or extra column is refused" {
   expect parse("") fails :wrong_header
   expect parse(
