@@ -47,7 +47,8 @@ pub fn parse(bytes: [u8]) -> List<Task> {
   claim if succeeds { have_distinct_names(result) }
 
   text = bytes.utf8() else fail Problem.not_utf8
-  var reader = open(text) catch e { fail Problem.not_csv(e) }
+  trimmed = csv.repair(text, ',', csv.Leniency { trim_around_quotes: true })
+  var reader = open(trimmed) catch e { fail Problem.not_csv(e) }
   if reader.names.sorted() != columns.sorted() { fail Problem.wrong_header }
 
   var tasks = List<Task>(), names = Set<Text>()
@@ -66,7 +67,7 @@ pub fn parse(bytes: [u8]) -> List<Task> {
 
 fn open(text: Str) -> csv.Reader {
   var reader = csv.named_reader(text, ',')
-  reader.rename_columns(name => name.trim().lower_ascii())
+  reader.rename_columns(name => unicode.trim(name).lower_ascii())
   reader
 }
 

@@ -18,6 +18,11 @@ test "spaces around a quoted cell are ignored too" {
     == [task("a, b", 10, 2, deadline: 9, jitter: 1)]
 }
 
+test "a stray quote can't swallow a task" {
+  expect parse("{header} \"a,10,9,10,0\nb\" ,10,1,10,0\n") fails :bad_name(2)
+  expect parse("{header}a,10,1,10, \"0\nb,10,9,10,0\n") fails :not_csv(_)
+}
+
 test "the header may have the same spaces as any other row" {
   text = "{header}a,10,1,10,0".replace(",", ",{each(" ", "\t", "\u{a0}", "\u{3000}")}")
   expect parse(text) == [task("a", 10, 1)]
