@@ -35,3 +35,35 @@ test "at a microsecond per column, it shows what the plain processor ran" (seed:
     }
   }
 }
+
+// Draws one task's row from what the plain processor ran in each microsecond.
+fn plain_row(row: Task, is_running: [Bool], step: Int) -> Text {
+  var marks = "", done = 0
+  for from in 0..is_running.size by step {
+    var busy = 0, is_late = false
+    for now in from..min(from + step, is_running.size) {
+      if not is_running[now] { continue }
+      period_start = done / row.execution * row.period - row.jitter
+      if now >= period_start + row.deadline { is_late = true }
+      busy += 1
+      done += 1
+    }
+
+    marks.add(if is_late { "!" } else if busy == 0 { "." } else if busy < step { "+" } else { "#" })
+  }
+
+  marks
+}
+
+test "at any width of column, every mark is the plain processor's" (seed: u32) {
+  // The last task keeps the simulation going through several of the others' jobs.
+  ranking = small_set(seed) + [task("bg", 200, 40)]
+  step = each(1, 2, 5, 20)
+  running = plain.worst_case(ranking, min(200, step * most_columns)).running
+  until_idle = running[..running.find(none) else running.size]
+  chart = draw(ranking, step * most_columns)
+  for at, row in ranking {
+    marks = plain_row(row, until_idle.map(position => position == at), step)
+    expect chart.lines()[2 + at] == "{row.name}  {marks}"
+  }
+}
