@@ -37,6 +37,11 @@ test "equal tasks that fill the processor exactly are accepted" {
   expect Plan.of(tasks).verdict() == :accepted
 }
 
+test "tasks with equal room keep the old ranking's order, and not the file's" {
+  tasks = [task("slow", 20, 1, jitter: 10), task("fast", 10, 1)]
+  expect Plan.of(tasks).proposal is :ranked(new) and new.timing.ranking == tasks.reversed()
+}
+
 test "an overrun in the old ranking rejects a new one that's sound" {
   Legacy.response_times.answer_next([3, 16])
   expect Plan.of(late_input()).verdict() == :rejected(:as_given(:overrun("late", 16, 17)))

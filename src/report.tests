@@ -1,6 +1,7 @@
+import ./legacy { Legacy }
 import ./model { Task }
 import ./plain
-import ./samples { small_set, task }
+import ./samples { large_set, late_input, small_set, task }
 
 test conclusion {
   :accepted                                     => "ACCEPTED: the new ranking meets every deadline, and the simulation agrees."
@@ -72,4 +73,40 @@ test "what's printed holds on the plain processor" (seed: u32) {
   } else {
     expect new_text.contains("\nNone. ") and last_line.starts_with("NO RANKING")
   }
+}
+
+fn expect_shown(text: Str, timing: Timing) {
+  lines = text.lines()[2..]
+  for at, row in timing.ranking {
+    times = "{row.period} {row.execution} {row.jitter} {row.deadline}"
+    bound = timing.bounds[at].map(micros => "{micros}") else "MISS"
+    worst = timing.simulated.worst[at]
+    simulated = "{if worst.is_finished { "" } else { ">=" }}{worst.micros}"
+    expect lines[at].words().list().join(" ") == "{at + 1} {row.name} {times} {bound} {simulated}"
+  }
+
+  expect lines[timing.ranking.size + 1..]
+    == timeline.draw(timing.ranking, timing.simulated.end).lines()
+}
+
+test "a large plan is printed whole, with long names and times" (seed: u32) {
+  prefix = "Wheel_Speed_".repeat(9)
+  plan = Plan.of(large_set(seed).map(row => Task { ..row, name: "{prefix}{row.name}" }))
+  parts = describe(plan, plan.verdict(), none).split_text("\n\n").list()
+  expect_shown(parts[0], plan.by_period.timing)
+  match plan.proposal {
+    :ranked(new) => expect_shown(parts[1], new.timing)
+    :stuck(rivals) => {
+      blamed = parts[1].cut_text("deadline: ").1 else panic("it names the tasks")
+      expect blamed.split_text(", ").list() == rivals.ranking.map(row => row.name[..])
+    }
+  }
+}
+
+test "a rejected report is whole, and shows both of the figures that disagree" {
+  accepted = report_on(late_input()).lines()
+  Legacy.response_times.answer_next([3, 16])
+  rejected = report_on(late_input()).lines()
+  expect rejected[3].words().list()[6..] == ["16", "17"]
+  expect rejected[4..rejected.size - 1] == accepted[4..accepted.size - 1]
 }
