@@ -105,6 +105,13 @@ test "a search that was misled into a ranking isn't accepted" {
   expect Plan.of([task("a", 5, 6)]).verdict() == :rejected(:contradictory)
 }
 
+test "a search that was misled into a ranking with less margin isn't accepted" {
+  // With "slow" lowest, the margin is +400%. The other way round, there's none to spare.
+  Legacy.response_time.answer_next(none)
+  expect Plan.of([task("fast", 100, 10), task("slow", 900, 90)]).verdict()
+    == :rejected(:contradictory)
+}
+
 test "a search that was misled into giving up isn't believed" {
   Legacy.response_time.answer_next(none)
   expect Plan.of([task("a", 5, 1)]).verdict() == :rejected(:contradictory)
