@@ -1,4 +1,5 @@
 // Finds how far all of a ranking's execution times can grow together, in steps of 0.1%.
+import ./audsley { is_hopeless }
 import ./legacy { Legacy, was_always_right }
 import ./model { Task, is_in_time, meets_deadline, meets_deadlines, workload }
 import ./timing { Timing, is_real_miss }
@@ -44,6 +45,15 @@ pub spec fn is_largest(found: Margin?, ranking: [Task]) -> Bool {
       ranking[at].name == margin.bottleneck and misses_from(ranking, at, margin.scale + 1)
     } else {
       misses_from(ranking, at, 1)
+    }
+  }
+}
+
+// At any scale where this ranking misses, so does every other. So none has a larger margin.
+pub spec fn is_unbeaten(ranking: [Task]) -> Bool {
+  every scale: Int {
+    every grown: List<Task> {
+      if is_scaled(grown, ranking, scale) { meets_deadlines(grown) or is_hopeless(grown) }
     }
   }
 }

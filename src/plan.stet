@@ -1,7 +1,7 @@
 // Ranks a task set both ways, and decides whether to accept the new ranking.
 import ./audsley { are_rivals, is_among, is_hopeless, none_can_be_lowest }
 import ./legacy { Legacy, was_always_right }
-import ./margin { Margin, is_largest, is_scaled }
+import ./margin { Margin, is_largest, is_scaled, is_unbeaten }
 import ./model { Task, meets_deadlines }
 import ./timing { Fault, Timing }
 
@@ -62,6 +62,9 @@ pub fn Plan.verdict(self) -> Verdict {
   claim if result is :accepted {
     @proposal is :ranked(new) and meets_deadlines(new.timing.ranking)
   }
+
+  // And no other ranking has a larger margin.
+  claim if result is :accepted and @proposal is :ranked(new) { is_unbeaten(new.timing.ranking) }
 
   // Unless the result is rejected, both rankings' figures can be relied on.
   claim result is :rejected(_) or @by_period.is_sound()
