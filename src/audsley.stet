@@ -24,7 +24,7 @@ pub spec fn is_among(few: [Task], many: [Task]) -> Bool {
   every task: Task { few.count_of(task) <= many.count_of(task) }
 }
 
-spec fn is_in_order_of_room(tasks: [Task]) -> Bool {
+pub spec fn is_in_order_of_room(tasks: [Task]) -> Bool {
   every later in 0..tasks.size {
     every earlier in 0..later {
       tasks[earlier].deadline - tasks[earlier].jitter <= tasks[later].deadline - tasks[later].jitter
@@ -59,22 +59,26 @@ pub fn search(tasks: [Task]) -> Search {
   // it can't lose a set that the old ranking passes.
   claim if result is :stuck(_) and every_miss_was_real() { is_hopeless(tasks) }
   claim if result is :stuck(rivals) and every_miss_was_real() { none_can_be_lowest(rivals) }
-  claim if result is :ranked(ranking) and was_always_right() { meets_deadlines(ranking) }
+  claim if result is :ranked(ranking) and was_always_right() {
+    meets_deadlines(ranking) and is_in_order_of_room(ranking)
+  }
 
   // Any task that fits would do. Preferring the one with the most time between its latest input and
   // its deadline also gives the largest margin.
-  var unplaced = tasks.sorted_by(task => task.deadline - task.jitter)
+  var unplaced = tasks.sorted_by(room)
   var placed = List<Task>()
   while not unplaced.is_empty() {
     invariant is_permutation(unplaced + placed, tasks)
     invariant is_in_order_of_room(unplaced)
     invariant if was_always_right() { fit_below(placed, unplaced) }
+    invariant if was_always_right() { is_in_order_of_room(unplaced + placed) }
 
     lowest = find_lowest(unplaced) else {
       proof stuck_is_hopeless(unplaced, tasks)
       return :stuck(unplaced)
     }
 
+    proof last_fits_if_any_does(unplaced, lowest)
     proof placing_keeps_the_fit(unplaced, placed, lowest)
     placed.insert(0, unplaced.remove(lowest))
   }
@@ -82,11 +86,25 @@ pub fn search(tasks: [Task]) -> Search {
   :ranked(placed)
 }
 
+// If any task can be lowest, the one with the most room can. So only a wrong miss makes the search
+// leave this order.
+pub fn is_in_preferred_order(ranking: [Task]) -> Bool {
+  claim result == is_in_order_of_room(ranking)
+
+  ranking.map(room).is_sorted()
+}
+
+fn room(task: Task) -> Int { task.deadline - task.jitter }
+
 // Finds the last of the tasks that meets its deadline below all the others.
 fn find_lowest(tasks: [Task]) -> Size? {
   claim if result is none and every_miss_was_real() { none_can_be_lowest(tasks) }
   claim if result is some(at) {
     at < tasks.size and (not was_always_right() or meets_deadline(tasks[at], tasks.without(at)))
+  }
+
+  claim if result is some(at) and every_miss_was_real() {
+    every later in at + 1..tasks.size { not meets_deadline(tasks[later], tasks.without(later)) }
   }
 
   for at, task in reverse tasks {

@@ -1,5 +1,5 @@
 // Finds how far all of a ranking's execution times can grow together, in steps of 0.1%.
-import ./audsley { is_hopeless }
+import ./audsley { is_hopeless, is_in_order_of_room }
 import ./legacy { Legacy, was_always_right }
 import ./model { Task, is_in_time, meets_deadline, meets_deadlines, workload }
 import ./timing { Timing, is_real_miss }

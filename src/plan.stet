@@ -1,5 +1,5 @@
 // Ranks a task set both ways, and decides whether to accept the new ranking.
-import ./audsley { are_rivals, is_among, is_hopeless, none_can_be_lowest }
+import ./audsley { are_rivals, is_among, is_hopeless, is_in_order_of_room, none_can_be_lowest }
 import ./legacy { Legacy, was_always_right }
 import ./margin { Margin, is_largest, is_scaled, is_unbeaten }
 import ./model { Task, meets_deadlines }
@@ -29,7 +29,7 @@ pub type Objection =
   | at_margin(Fault)
   | among_rivals(Fault)
   | margin_too_small
-  | contradictory  // The C module both passed and failed the same tasks.
+  | contradictory  // The C module's answers can't all be right.
 
 pub fn Plan.of(tasks: [Task]) -> Plan {
   // Every task gets exactly one place in each ranking.
@@ -52,7 +52,9 @@ pub fn Plan.of(tasks: [Task]) -> Plan {
 
 pub spec fn Plan.is_right(self) -> Bool {
   @by_period.is_right() and match @proposal {
-    :ranked(new) => new.is_right() and meets_deadlines(new.timing.ranking)
+    :ranked(new) => new.is_right()
+      and meets_deadlines(new.timing.ranking)
+      and is_in_order_of_room(new.timing.ranking)
     :stuck(rivals) => rivals.is_right() and none_can_be_lowest(rivals.ranking)
   }
 }
@@ -100,6 +102,8 @@ pub fn Plan.verdict(self) -> Verdict {
     }
     :ranked(new) => {
       if new.objection() is some(objection) { return :rejected(objection) }
+      if not audsley.is_in_preferred_order(new.timing.ranking) { return :rejected(:contradictory) }
+      proof margin.order_of_room_is_unbeaten(new.timing.ranking)
       if new.timing.passes() { :accepted } else { :rejected(:contradictory) }
     }
   }

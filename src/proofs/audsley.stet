@@ -75,6 +75,30 @@ pub proof fn last_rival_decides(rivals: [Task], tasks: [Task]) {
   }
 }
 
+proof fn last_fits_if_any_does(tasks: [Task], at: Int) {
+  require 0 <= at < tasks.size, is_in_order_of_room(tasks)
+  claim if meets_deadline(tasks[at], tasks.without(at)) {
+    meets_deadline(tasks[tasks.size - 1], tasks.without(tasks.size - 1))
+  }
+
+  if not meets_deadline(tasks[tasks.size - 1], tasks[..tasks.size - 1]) {
+    last_rival_decides(tasks, tasks)
+  }
+}
+
+// In this order, a task that misses is the last of some rivals, who are itself and those above it.
+pub proof fn order_of_room_is_best(ranking: [Task]) {
+  require is_in_order_of_room(ranking)
+  claim meets_deadlines(ranking) or is_hopeless(ranking)
+
+  prove every at in 0..ranking.size {
+    if not meets_deadline(ranking[at], ranking[..at]) { is_hopeless(ranking) }
+  } by {
+    last_rival_decides(ranking[..at + 1], ranking)
+    stuck_is_hopeless(ranking[..at + 1], ranking)
+  }
+}
+
 // The tasks that were placed earlier still have the same ones above them.
 proof fn placing_keeps_the_fit(unplaced: [Task], placed: [Task], lowest: Int) {
   require 0 <= lowest < unplaced.size

@@ -26,3 +26,17 @@ proof fn shorter_is_easier(shorter: [Task], longer: [Task], at: Int) {
     }
   }
 }
+
+// Growth changes no task's room, so the order that's best stays the best.
+pub proof fn order_of_room_is_unbeaten(ranking: [Task]) {
+  require is_in_order_of_room(ranking)
+  claim is_unbeaten(ranking)
+
+  prove every scale: Int {
+    every grown: List<Task> {
+      if is_scaled(grown, ranking, scale) { meets_deadlines(grown) or is_hopeless(grown) }
+    }
+  } by {
+    audsley.order_of_room_is_best(grown)
+  }
+}
