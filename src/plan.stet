@@ -60,6 +60,8 @@ pub spec fn Plan.is_right(self) -> Bool {
 }
 
 pub fn Plan.verdict(self) -> Verdict {
+  claim terminates
+
   // An accepted ranking meets every deadline, whatever the C module answered.
   claim if result is :accepted {
     @proposal is :ranked(new) and meets_deadlines(new.timing.ranking)

@@ -8,6 +8,7 @@ import ./timing { Fault, Timing }
 
 // With no `span`, each timeline shows its whole simulation.
 pub fn describe(plan: Plan, verdict: Verdict, span: PositiveMicros?) -> Text {
+  claim terminates
   claim result.ends_with("\n\n{conclusion(verdict)}\n")
 
   new = match plan.proposal {

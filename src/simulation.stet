@@ -27,6 +27,7 @@ pub spec fn Response.is_reached(self, task: Task, higher: [Task]) -> Bool {
 // Runs until the processor is first idle, since no work carries over from there. If it's never
 // idle, the longest deadline is enough for every first job to have finished or missed.
 pub fn run(ranking: [Task], on_slice: fn(Slice)) -> Run {
+  claim terminates
   claim result.worst.size == ranking.size
 
   // No job takes longer than the response-time inequality allows.

@@ -41,6 +41,7 @@ spec fn have_distinct_names(tasks: [Task]) -> Bool {
 }
 
 pub fn parse(bytes: [u8]) -> List<Task> {
+  claim terminates
   claim if succeeds { result.size > 0 }
 
   // The report only has names to tell the tasks apart.
