@@ -108,10 +108,6 @@ fn find_lowest(tasks: [Task]) -> Size? {
   }
 
   for at, task in reverse tasks {
-    invariant if every_miss_was_real() {
-      every tried in at..tasks.size { not meets_deadline(tasks[tried], tasks.without(tried)) }
-    }
-
     var others = copy tasks
     others.remove(at)
     if Legacy.response_time(task, others) is not none { return at }

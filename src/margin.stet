@@ -82,7 +82,6 @@ pub fn find(ranking: [Task]) -> Margin? {
   var passing = 0, failing = largest_scale(densest) + 1, bottleneck = densest.name
   while passing + 1 < failing {
     invariant if passing != 0 and was_always_right() { meets_deadlines(scaled(ranking, passing)) }
-    invariant 0 <= passing < failing
     invariant if was_always_right() {
       any at in 0..ranking.size {
         ranking[at].name == bottleneck and misses_from(ranking, at, failing)

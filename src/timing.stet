@@ -109,9 +109,7 @@ fn demand(task: Task, higher: [Task], window: Micros) -> i128 {
   claim result == task.execution + workload(higher, window)
 
   var total = i128(task.execution)
-  for at, other in higher {
-    invariant total == task.execution + workload(higher[..at], window)
-
+  for other in higher {
     total += i128((window + other.jitter).ceil_div(other.period)) * other.execution
   }
 

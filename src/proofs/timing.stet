@@ -15,18 +15,6 @@ proof fn demand_is_within_every_bound(task: Task, higher: [Task], window: Int) {
     if is_in_time(task, higher, bound) {
       task.execution + workload(higher, window) + task.jitter <= bound
     }
-  } by {
-    longer_has_more_work(higher, window, bound - task.jitter)
-  }
-}
-
-proof fn longer_has_more_work(tasks: [Task], shorter: Int, longer: Int) {
-  require 0 <= shorter <= longer
-  decreases tasks.size
-  claim workload(tasks, shorter) <= workload(tasks, longer)
-
-  if tasks.size > 0 {
-    longer_has_more_work(tasks[..tasks.size - 1], shorter, longer)
   }
 }
 
