@@ -64,27 +64,32 @@ In this example, the old ranking makes brake_request miss. The report goes on:
 | 3 | The result is rejected, because an answer from the C module failed a cross-check. |
 | 4 | The report couldn't be written. |
 
-A thousand tasks take under a second. The simulation plays every job, so periods that are a billion
-times apart can take about a minute.
+A thousand tasks with periods from 10 ms to 10 s take under a second, but ten thousand can take a
+minute. The simulation plays every job, and may look at every task for each, so one very long
+deadline can be slow too, above all on an overloaded processor. There, adding an hourly task to 100
+others took 16 seconds, and adding it to 1,000 took from one minute to more than two.
 
 ## What's proved
 
 Here "meets its deadline" means the standard response-time inequality, in src/model.stet. The proofs
-start from the tasks that were read from the file. They cover runs that finish: it isn't proved that
-every run ends, or that none panics, which exits with 101.
+start from the tasks that were read from the file. They cover runs that finish. Parsing, simulating,
+checking and wording the report are proved to end, but the searches that call C aren't. Nor is it
+proved that no run panics, which exits with 101.
 
 Nothing is proved about the C code. Each bound and miss in a table is **checked on every run**,
 against the inequality and the simulation. That check is proved to find every wrong answer, and to
-fault no right one. It allows a bound that's safe but longer than it need be. That the old ranking
-has each task once is also checked on every run.
+fault no right one. It allows a bound that's safe but longer than it need be. The miss that limits
+each margin, and the new ranking's order, are also checked on every run. So is that the old ranking
+has each task once, and the program panics if it hasn't.
 
 Whatever the C module answers, and thanks to those checks:
 
 - The new ranking gives each task exactly one priority, which no other has. No two tasks have the
   same name.
-- An accepted ranking meets every deadline.
+- An accepted ranking meets every deadline, and no other ranking has a larger margin.
 - Unless the result is rejected, each ranking meets every deadline at its margin, and so with any
-  shorter execution times.
+  shorter execution times. The task that limits the margin misses at every larger one whose times
+  fit in 32 bits.
 - A simulated response that's longer than its bound rejects the result, in either ranking, as given
   or at its margin.
 - NO RANKING means that no order of priorities passes, the old one included. The tasks that are
@@ -95,11 +100,8 @@ Whatever the C module answers, and thanks to those checks:
   file's tasks. The report ends with that plan's verdict, whose first words and exit code agree with
   it. If it can't be written, the exit code is 4.
 
-As long as the C module's bounds and misses are right:
-
-- A set is accepted whenever the old ranking or any other passes, and no result is rejected.
-- A margin is the largest that passes, and the task that limits it misses at every larger one. This
-  isn't checked as it runs, so a wrong miss could make a margin look smaller than it is.
+As long as the C module's bounds and misses are right, a set is accepted whenever the old ranking or
+any other passes, and no result is rejected.
 
 ## What's only tested
 
@@ -109,7 +111,6 @@ to five tasks:
 - The C module's bounds are the true worst responses, and other timings of the inputs don't beat
   them. Only this ties the inequality to every schedule that the model allows.
 - The simulation runs the jobs that a processor would, and the timeline shows them.
-- No ranking has a larger margin than the new one.
 - Every task that isn't blamed for NO RANKING fits below those that are.
 - The printed rankings, bounds and margins, which a test reads back from the report.
 
@@ -117,4 +118,5 @@ The C module is also tested against the simulation on sets of up to 40 tasks wit
 bits, at deadlines that are only just met, and on a processor that's exactly full. That it ranks by
 period is tested too. Scripts run the built program on thousands of tasks.
 
-Reading the file's columns and times, and the rest of the report's wording, have tests of their own.
+Reading the file's rows, columns and times, which names look alike, that a large or a rejected plan
+is printed whole, and the rest of the report's wording have tests of their own.
