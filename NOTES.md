@@ -37,8 +37,8 @@
   Invisible characters don't, and nor does the way that a space or an accent is typed.
 - A rejected result is still printed in full, so that the disagreement can be looked into.
 - A miss that the simulation doesn't show rejects the result, as a wrong bound does. So does a search
-  that gave up although one of its remaining tasks fits below the others, a search that
-  passed over the task with the longest deadline minus jitter, and a margin that could be larger.
+  that gave up although one of its remaining tasks fits below the others, a new ranking that isn't
+  in order of deadline minus jitter, and a margin that could be larger.
 - A timeline only counts time that was simulated, so its last column may show `+` for a task that
   never stops. A `--span` that's longer than the simulation makes the columns wider, and shows no
   more time.

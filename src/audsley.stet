@@ -63,8 +63,8 @@ pub fn search(tasks: [Task]) -> Search {
     meets_deadlines(ranking) and is_in_order_of_room(ranking)
   }
 
-  // Any task that fits would do. Preferring the one with the most time between its latest input and
-  // its deadline also gives the largest margin.
+  // Any task that fits would meet the deadlines. The one with the most time between its latest
+  // input and its deadline also gives the largest margin, which an accepted ranking has to have.
   var unplaced = tasks.sorted_by(room)
   var placed = List<Task>()
   while not unplaced.is_empty() {
