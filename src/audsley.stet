@@ -65,7 +65,7 @@ pub fn search(tasks: [Task]) -> Search {
 
   // Any task that fits would meet the deadlines. The one with the most time between its latest
   // input and its deadline also gives the largest margin, which an accepted ranking has to have.
-  var unplaced = tasks.sorted_by(room)
+  var unplaced = preferred_order(tasks)
   var placed = List<Task>()
   while not unplaced.is_empty() {
     invariant is_permutation(unplaced + placed, tasks)
@@ -84,6 +84,13 @@ pub fn search(tasks: [Task]) -> Search {
   }
 
   :ranked(placed)
+}
+
+// The ranking with the largest margin, whether or not it passes. Ties are left in their order.
+pub fn preferred_order(tasks: [Task]) -> List<Task> {
+  claim is_permutation(result, tasks) and is_in_order_of_room(result)
+
+  tasks.sorted_by(room)
 }
 
 // If any task can be lowest, the one with the most room can. So only a wrong miss makes the search

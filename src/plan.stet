@@ -9,13 +9,16 @@ pub type Plan { pub readonly by_period: Assessment, pub readonly proposal: Propo
   // Both halves are about the same tasks.
   claim match @proposal {
     :ranked(new) => is_permutation(new.timing.ranking, @by_period.timing.ranking)
-    :stuck(rivals) => are_rivals(rivals.ranking, @by_period.timing.ranking)
+    :stuck(rivals, closest) => are_rivals(rivals.ranking, @by_period.timing.ranking)
+      and is_permutation(closest.timing.ranking, @by_period.timing.ranking)
+      and is_in_order_of_room(closest.timing.ranking)
   }
 
 pub type Proposal =
   | ranked(Assessment)
-  // The tasks that couldn't be placed, timed so that this can be cross-checked too.
-  | stuck(Timing)
+  // The rivals are the tasks that couldn't be placed, timed so that this can be cross-checked too.
+  // The closest ranking is the one of all the tasks that needs the smallest cut to pass.
+  | stuck(rivals: Timing, closest: Assessment)
 
 pub type Assessment { pub readonly timing: Timing, pub readonly margin: Margin? }
   claim if @margin is some(found) {
@@ -45,7 +48,7 @@ pub fn Plan.of(tasks: [Task]) -> Plan {
     by_period: Assessment.of(by_period),
     proposal: match audsley.search(by_period) {
       :ranked(ranking) => :ranked(Assessment.of(ranking))
-      :stuck(rivals) => :stuck(Timing.of(rivals))
+      :stuck(rivals) => :stuck(Timing.of(rivals), Assessment.of(audsley.preferred_order(by_period)))
     },
   }
 }
@@ -55,7 +58,8 @@ pub spec fn Plan.is_right(self) -> Bool {
     :ranked(new) => new.is_right()
       and meets_deadlines(new.timing.ranking)
       and is_in_order_of_room(new.timing.ranking)
-    :stuck(rivals) => rivals.is_right() and none_can_be_lowest(rivals.ranking)
+    :stuck(rivals, closest) =>
+      rivals.is_right() and none_can_be_lowest(rivals.ranking) and closest.is_right()
   }
 }
 
@@ -86,7 +90,7 @@ pub fn Plan.verdict(self) -> Verdict {
   // that are blamed are in the set, and each of them misses below the others.
   claim if result is :no_ranking { is_hopeless(@by_period.timing.ranking) }
   claim if result is :no_ranking {
-    @proposal is :stuck(rivals)
+    @proposal is :stuck(rivals, _)
       and rivals.ranking.size > 0
       and is_among(rivals.ranking, @by_period.timing.ranking)
       and none_can_be_lowest(rivals.ranking)
@@ -95,9 +99,10 @@ pub fn Plan.verdict(self) -> Verdict {
 
   if @by_period.objection() is some(objection) { return :rejected(objection) }
   match @proposal {
-    :stuck(rivals) => {
+    :stuck(rivals, closest) => {
       if rivals.fault() is some(fault) { return :rejected(:among_rivals(fault)) }
       if rivals.bounds[rivals.bounds.size - 1] is not none { return :rejected(:contradictory) }
+      if closest.objection() is some(objection) { return :rejected(objection) }
       proof audsley.last_rival_decides(rivals.ranking, @by_period.timing.ranking)
       proof audsley.stuck_is_hopeless(rivals.ranking, @by_period.timing.ranking)
       :no_ranking

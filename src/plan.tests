@@ -130,16 +130,89 @@ test "a misled search isn't believed even if the old ranking misses too" {
 
 test "nor is it believed if the C module repeats its wrong miss" {
   var plan = Plan.of(late_input())
+  closest = Assessment.of(late_input().reversed())
   Legacy.response_times.answer_next([14, none])
-  plan.proposal = :stuck(Timing.of(late_input().reversed()))
+  plan.proposal = :stuck(Timing.of(late_input().reversed()), closest)
   expect plan.verdict() == :rejected(:among_rivals(:false_miss("fast", 7)))
 }
 
 test "the tasks that are blamed clash, and the others can all go below them" (seed: u32) {
   tasks = small_set(seed)
-  :stuck(timing) = Plan.of(tasks).proposal else return
+  :stuck(timing, _) = Plan.of(tasks).proposal else return
   rivals = timing.ranking
   expect plain.every_ranking(rivals).all(order => plain.bounds(order)[order.size - 1] is none)
   expect plain.every_ranking(tasks.filter(row => not rivals.has(row)))
     .any(below => { not plain.bounds(rivals + below)[rivals.size..].has(none) })
+}
+
+test "the closest ranking has every task in order of room, and ties keep the old order" {
+  slow = task("slow", 40, 6, deadline: 14, jitter: 4)
+  twins = [task("twin_b", 20, 3, deadline: 10), task("twin_a", 20, 3, deadline: 12, jitter: 2)]
+  (easy, urgent) = (task("easy", 30, 1), task("urgent", 90, 1, deadline: 2))
+  expect Plan.of([slow, easy, twins[0], twins[1], urgent]).proposal is :stuck(_, closest)
+    and closest.timing.ranking == [urgent, twins[0], twins[1], slow, easy]
+}
+
+test "no ranking has a larger margin than the closest" (seed: u32) {
+  tasks = small_set(seed)
+  :stuck(_, closest) = Plan.of(tasks).proposal else return
+  beyond = (closest.margin?.scale else 0) + 1
+  expect not plain.every_ranking(plain.grown(tasks, beyond)).any(plain.passes)
+}
+
+test "a set that's cut by the closest ranking's margin is accepted in that ranking" (seed: u32) {
+  tasks = each(small_set(seed), large_set(seed), full_set(seed) + [task("extra", longest, 1)])
+  :stuck(_, closest) = Plan.of(tasks).proposal else return
+  found = closest.margin else return
+  again = Plan.of(plain.grown(tasks, found.scale))
+  expect found.scale < 1000 and again.verdict() == :accepted
+  expect again.proposal is :ranked(new)
+    and new.timing.ranking == plain.grown(closest.timing.ranking, found.scale)
+}
+
+test "the generated sets have plenty whose closest ranking has more margin than the old one" {
+  plans = List.filled_by(1000, seed => Plan.of(small_set(u32(seed))))
+  better = plans.count(plan => {
+    plan.proposal is :stuck(_, closest)
+      and (closest.margin?.scale else 0) > (plan.by_period.margin?.scale else 0)
+  })
+
+  expect better > 20
+}
+
+// The verdict on two tasks that clash, if the C module's first answers about their closest ranking
+// are these. The first is for its table, where [6, none] is right, and the rest are for its margin.
+fn verdict_with_closest(answers: [List<model.Micros?>]) -> Verdict {
+  tasks = [task("pump", 10, 6), task("valve", 20, 10)]
+  var plan = Plan.of(tasks)
+  for answer in answers { Legacy.response_times.answer_next(answer) }
+  if edit plan.proposal is :stuck(_, closest) { closest = Assessment.of(tasks) }
+  plan.verdict()
+}
+
+test "a wrong bound or miss in the closest ranking rejects the result" {
+  expect verdict_with_closest([[6, none]]) == :no_ranking
+  expect verdict_with_closest([[5, none]]) == :rejected(:as_given(:overrun("pump", 5, 6)))
+  expect verdict_with_closest([[11, none]]) == :rejected(:as_given(:unsafe_bound("pump", 11)))
+  expect verdict_with_closest([[none, none]]) == :rejected(:as_given(:false_miss("pump", 6)))
+}
+
+test "a closest ranking that's wrongly said to pass isn't accepted" {
+  expect verdict_with_closest([[6, 20]]) == :rejected(:as_given(:overrun("valve", 20, 22)))
+}
+
+test "a wrong answer that shrinks or grows the closest ranking's margin rejects the result" {
+  // Bisection tries 83.3% of the work, which fits, and then 125%, which doesn't.
+  expect verdict_with_closest([[6, none], [5, none]]) == :rejected(:margin_too_small)
+  expect verdict_with_closest([[6, none], [5, 19], [8, 20]]) == :rejected(:contradictory)
+}
+
+test "an overrun at the closest ranking's margin rejects the result" {
+  var plan = Plan.of([task("a", 10, 20)])
+  Legacy.response_times.answer_next([9])
+  if edit plan.proposal is :stuck(_, closest) {
+    if edit closest.margin is some(found) { found.timing = Timing.of(found.timing.ranking) }
+  }
+
+  expect plan.verdict() == :rejected(:at_margin(:overrun("a", 9, 10)))
 }

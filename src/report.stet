@@ -13,7 +13,7 @@ pub fn describe(plan: Plan, verdict: Verdict, span: PositiveMicros?) -> Text {
 
   new = match plan.proposal {
     :ranked(assessment) => section(assessment, span)
-    :stuck(rivals) => {
+    :stuck(rivals, _) => {
       names = rivals.ranking.map(task => task.name).join(", ")
       "None. Whichever of these ranks lowest can miss its deadline: {names}\n"
     }

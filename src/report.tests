@@ -96,7 +96,7 @@ test "a large plan is printed whole, with long names and times" (seed: u32) {
   expect_shown(parts[0], plan.by_period.timing)
   match plan.proposal {
     :ranked(new) => expect_shown(parts[1], new.timing)
-    :stuck(rivals) => {
+    :stuck(rivals, _) => {
       blamed = parts[1].cut_text("deadline: ").1 else panic("it names the tasks")
       expect blamed.split_text(", ").list() == rivals.ranking.map(row => row.name[..])
     }
