@@ -13,9 +13,10 @@ pub fn describe(plan: Plan, verdict: Verdict, span: PositiveMicros?) -> Text {
 
   new = match plan.proposal {
     :ranked(assessment) => section(assessment, span)
-    :stuck(rivals, _) => {
+    :stuck(rivals, closest) => {
       names = rivals.ranking.map(task => task.name).join(", ")
-      "None. Whichever of these ranks lowest can miss its deadline: {names}\n"
+      "None. Whichever of these ranks lowest can miss its deadline: {names}\n\n"
+        + "Closest ranking: largest margin, but it misses as given\n{section(closest, span)}"
     }
   }
 

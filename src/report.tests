@@ -65,13 +65,17 @@ fn check_section(text: Str, tasks: [Task]) -> List<Task> {
 
 test "what's printed holds on the plain processor" (seed: u32) {
   tasks = small_set(seed)
-  [old_text, new_text, _legend, last_line] =
-    report_on(tasks).split_text("\n\n").list() else panic("a report has four parts")
-  expect check_section(old_text, tasks) == tasks.sorted_by(row => row.period)
+  parts = report_on(tasks).split_text("\n\n").list()
+  expect check_section(parts[0], tasks) == tasks.sorted_by(row => row.period)
   if plain.every_ranking(tasks).any(plain.passes) {
+    [_, new_text, _legend, last_line] = parts else panic("this report has four parts")
     expect plain.passes(check_section(new_text, tasks)) and last_line.starts_with("ACCEPTED")
   } else {
+    [_, new_text, closest_text, _legend, last_line] = parts else panic("this report has five parts")
     expect new_text.contains("\nNone. ") and last_line.starts_with("NO RANKING")
+    expect check_section(closest_text, tasks)
+      == tasks.sorted_by(row => (row.deadline - row.jitter, row.period))
+    expect closest_text.contains(" MISS ")
   }
 }
 
@@ -96,9 +100,10 @@ test "a large plan is printed whole, with long names and times" (seed: u32) {
   expect_shown(parts[0], plan.by_period.timing)
   match plan.proposal {
     :ranked(new) => expect_shown(parts[1], new.timing)
-    :stuck(rivals, _) => {
+    :stuck(rivals, closest) => {
       blamed = parts[1].cut_text("deadline: ").1 else panic("it names the tasks")
       expect blamed.split_text(", ").list() == rivals.ranking.map(row => row.name[..])
+      expect_shown(parts[2], closest.timing)
     }
   }
 }
@@ -109,4 +114,18 @@ test "a rejected report is whole, and shows both of the figures that disagree" {
   rejected = report_on(late_input()).lines()
   expect rejected[3].words().list()[6..] == ["16", "17"]
   expect rejected[4..rejected.size - 1] == accepted[4..accepted.size - 1]
+}
+
+test "a report that's rejected for its closest ranking is whole too" {
+  tasks = [task("a", 1, 1000, jitter: 1)]
+  hopeless = report_on(tasks).lines()
+
+  // The old ranking and the rivals get the right answer, and so does the old margin's one try.
+  for _ in 0..3 { Legacy.response_times.answer_next([none]) }
+  Legacy.response_times.answer_next([1])
+  rejected = report_on(tasks).lines()
+  expect rejected[13].words().list()[6..] == ["1", ">=1001"]
+  expect rejected[..13] == hopeless[..13]
+  expect rejected[14..rejected.size - 1] == hopeless[14..hopeless.size - 1]
+  expect rejected[rejected.size - 1].starts_with("REJECTED: a took at least 1001 ")
 }

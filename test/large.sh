@@ -14,12 +14,22 @@ awk 'BEGIN {
 }' >> many.csv
 "$PROGRAM" many.csv > report
 
-# The new ranking, as it's printed, has each priority once and each task once.
-sed -n '/^New ranking/,/^Margin/p' report | awk '$1 ~ /^[0-9]+$/ { print $1, $2 }' > ranking
-seq 2000 > priorities
-cut -d ' ' -f 1 ranking | diff - priorities
-sed 1d many.csv | cut -d , -f 1 | sort > names
-cut -d ' ' -f 2 ranking | sort | diff - names
+# Prints the priorities and names in the report's table under a heading.
+ranking_under() {
+  sed -n "/^$1/,/^Margin/p" report | awk '$1 ~ /^[0-9]+$/ { print $1, $2 }'
+}
+
+# That ranking, as it's printed, has each priority once and each task once.
+check_ranking() {
+  heading=$1 count=$2
+  ranking_under "$heading" > ranking
+  seq "$count" > priorities
+  cut -d ' ' -f 1 ranking | diff - priorities
+  sed 1d many.csv | cut -d , -f 1 | sort > names
+  cut -d ' ' -f 2 ranking | sort | diff - names
+}
+
+check_ranking 'New ranking' 2000
 
 # Two tasks that clash are picked out from all the others.
 printf '%s\n' left,20000,3,5,0 right,20000,3,5,0 >> many.csv
@@ -27,6 +37,13 @@ code=0
 "$PROGRAM" many.csv > report || code=$?
 test "$code" = 1
 grep -q 'can miss its deadline: left, right$' report
+
+# The closest ranking has all the others too, and it's accepted once its margin is cut.
+check_ranking 'Closest ranking' 2002
+sed -n '/^Closest ranking/,$p' report | grep -q '^Margin: -33.4% '
+awk -F , -v OFS=, 'NR > 1 { $3 = int(($3 * 666 + 999) / 1000) } 1' many.csv > cut.csv
+"$PROGRAM" cut.csv > report
+ranking_under 'New ranking' | diff - ranking
 
 # A thousand tasks fill the processor exactly, and one more is too many.
 echo $header > full.csv
