@@ -1,7 +1,7 @@
 // Ranks a task set both ways, and decides whether to accept the new ranking.
 import ./audsley { are_rivals, is_among, is_hopeless, is_in_order_of_room, none_can_be_lowest }
 import ./legacy { Legacy, was_always_right }
-import ./margin { Margin, is_largest, is_scaled, is_unbeaten }
+import ./margin { Margin, is_largest, is_scaled, is_unbeaten, unscaled }
 import ./model { Task, meets_deadlines }
 import ./timing { Fault, Timing }
 
@@ -78,6 +78,15 @@ pub fn Plan.verdict(self) -> Verdict {
   claim result is :rejected(_) or @by_period.is_sound()
   claim if @proposal is :ranked(new) { result is :rejected(_) or new.is_sound() }
 
+  // So can the closest ranking's, and no other has a larger margin. It shows a miss, and its margin
+  // is a cut.
+  claim if result is not :rejected(_) and @proposal is :stuck(_, closest) {
+    closest.is_sound()
+      and is_unbeaten(closest.timing.ranking)
+      and not closest.timing.passes()
+      and (closest.margin?.scale else 0) < unscaled
+  }
+
   // A plan that's right is never rejected. It's accepted if the old ranking passes, or any other.
   claim if @is_right() { result is not :rejected(_) }
   claim if @is_right() and meets_deadlines(@by_period.timing.ranking) { result is :accepted }
@@ -105,6 +114,11 @@ pub fn Plan.verdict(self) -> Verdict {
       if closest.objection() is some(objection) { return :rejected(objection) }
       proof audsley.last_rival_decides(rivals.ranking, @by_period.timing.ranking)
       proof audsley.stuck_is_hopeless(rivals.ranking, @by_period.timing.ranking)
+      proof margin.order_of_room_is_unbeaten(closest.timing.ranking)
+      if closest.margin is some(found) {
+        proof margin.less_growth_is_safe(closest.timing.ranking, found.timing.ranking)
+      }
+
       :no_ranking
     }
     :ranked(new) => {
