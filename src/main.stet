@@ -6,6 +6,7 @@ import io
 import system
 import ./audsley { is_hopeless }
 import ./legacy { was_always_right }
+import ./margin { can_pass_at }
 import ./model { PositiveMicros, meets_deadlines }
 import ./plan { Plan, Verdict }
 import ./report
@@ -70,7 +71,17 @@ fn run(options: Options) -> u8 {
 
   claim if result == 1 { last task_file.parse returned tasks and is_hopeless(tasks) }
 
-  // If it answers correctly, a set that any ranking passes is accepted, unless the report is lost.
+  // With 1, the closest ranking has each of the file's tasks once. If it has a margin, a file
+  // that's cut by that much has a ranking that passes, so the next claim applies to it.
+  claim if result == 1 {
+    last task_file.parse returned tasks
+      and last Plan.of returned plan
+      and plan.proposal is :stuck(_, closest)
+      and is_permutation(closest.timing.ranking, tasks)
+      and if closest.margin is some(found) { can_pass_at(tasks, found.scale) } else { true }
+  }
+
+  // If C answers correctly, a set that any ranking passes is accepted, unless the report is lost.
   claim if was_always_right() and last task_file.parse returned tasks and not is_hopeless(tasks) {
     result == 0 or result == 4
   }
@@ -82,6 +93,10 @@ fn run(options: Options) -> u8 {
   tasks = task_file.parse(input) catch problem { return report_error(bad_input, problem.message()) }
   plan = Plan.of(tasks)
   verdict = plan.verdict()
+  if plan.proposal is :stuck(_, closest) and closest.margin is some(found) {
+    proof margin.margin_holds_for_the_set(tasks, closest.timing.ranking, found)
+  }
+
   io.write_stdout(report.describe(plan, verdict, options.span)) catch e {
     return report_error(output_lost, "the report is incomplete: {e}")
   }

@@ -58,6 +58,13 @@ pub spec fn is_unbeaten(ranking: [Task]) -> Bool {
   }
 }
 
+// With their execution times at this scale, the tasks pass in some order.
+pub spec fn can_pass_at(tasks: [Task], scale: Int) -> Bool {
+  every grown: List<Task> {
+    if is_scaled(grown, tasks, scale) { not is_hopeless(grown) }
+  }
+}
+
 // Each task is the same in both, but for an execution time that's no longer in `shorter`.
 spec fn is_no_longer(shorter: [Task], longer: [Task]) -> Bool {
   shorter.size == longer.size and every at, task in longer {

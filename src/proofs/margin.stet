@@ -40,3 +40,23 @@ pub proof fn order_of_room_is_unbeaten(ranking: [Task]) {
     audsley.order_of_room_is_best(grown)
   }
 }
+
+// Scaling and ranking can be done in either order, so a margin holds for the file's own list too.
+pub proof fn margin_holds_for_the_set(tasks: [Task], ranking: [Task], found: Margin) {
+  require is_permutation(ranking, tasks), is_scaled(found.timing.ranking, ranking, found.scale)
+  claim if meets_deadlines(found.timing.ranking) { can_pass_at(tasks, found.scale) }
+
+  prove every grown: List<Task> {
+    if is_scaled(grown, tasks, found.scale) { is_permutation(found.timing.ranking, grown) }
+  } by {
+    prove grown == tasks.map(task => at_scale(task, found.scale))
+    prove found.timing.ranking == ranking.map(task => at_scale(task, found.scale))
+    permutation_map(ranking, tasks, task => at_scale(task, found.scale))
+  }
+}
+
+// A time that wouldn't fit is left alone, which never happens where `is_scaled` holds.
+spec fn at_scale(task: Task, scale: Int) -> Task {
+  execution = (task.execution * scale).ceil_div(1000)
+  if 1 <= execution <= 0xffff_ffff { Task { ..task, execution } } else { task }
+}
