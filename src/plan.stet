@@ -124,6 +124,8 @@ pub fn Plan.verdict(self) -> Verdict {
     :ranked(new) => {
       if new.objection() is some(objection) { return :rejected(objection) }
       if not audsley.is_in_preferred_order(new.timing.ranking) { return :rejected(:contradictory) }
+
+      // It's this order that gives the largest margin.
       proof margin.order_of_room_is_unbeaten(new.timing.ranking)
       if new.timing.passes() { :accepted } else { :rejected(:contradictory) }
     }

@@ -51,7 +51,6 @@ pub proof fn margin_holds_for_the_set(tasks: [Task], ranking: [Task], found: Mar
   } by {
     prove grown == tasks.map(task => at_scale(task, found.scale))
     prove found.timing.ranking == ranking.map(task => at_scale(task, found.scale))
-    permutation_map(ranking, tasks, task => at_scale(task, found.scale))
   }
 }
 
