@@ -3,7 +3,7 @@
 Assigns priorities to periodic tasks whose inputs may arrive late. The old C module in legacy/ ranks
 them shortest period first. This command keeps that module's response-time calculation, and fills
 the priorities from the bottom up with Audsley's algorithm. It reports both rankings, their margins
-and a simulated timeline of each.
+and a simulated timeline of each. If no ranking passes, it shows the one that comes closest.
 
 ## Running it
 
@@ -56,6 +56,21 @@ In this example, the old ranking makes brake_request miss. The report goes on:
 - **Margin** is how far all execution times can grow together, in steps of 0.1%, with each rounded
   up to a microsecond. If it's negative, they have to shrink by that much.
 
+With abs_control's execution raised to 2500, no ranking passes, and the old one's margin is -61.2%.
+The report names the tasks that clash, and then shows that a far smaller cut is enough:
+
+    Closest ranking: largest margin, but it misses as given
+    priority  task           period  execution  jitter  deadline  bound  simulated
+           1  wheel_speed      1000        200      50      1000    250        250
+           2  brake_request   10000        400    4600      6000   5200       5200
+           3  valve_drive      2000        300     100      2000   1000       1000
+           4  abs_control      5000       2500     250      5000   MISS       5050
+           5  diagnostics     20000       1200       0     20000  19400      19400
+    Margin: -1.1% on every execution time, limited by abs_control
+
+Its timeline follows, and the verdict is NO RANKING. Cut every execution time by that margin,
+rounding up to a microsecond, and the command accepts this ranking.
+
 | Exit code | Meaning |
 |-|-|
 | 0 | The new ranking is accepted. |
@@ -64,10 +79,12 @@ In this example, the old ranking makes brake_request miss. The report goes on:
 | 3 | The result is rejected, because an answer from the C module failed a cross-check. |
 | 4 | The report couldn't be written. |
 
-A thousand tasks with periods from 10 ms to 10 s take under a second, but ten thousand can take a
-minute. The simulation plays every job, and may look at every task for each, so one very long
-deadline can be slow too, above all on an overloaded processor. There, adding an hourly task to 100
-others took 16 seconds, and adding it to 1,000 took from one minute to more than two.
+A thousand tasks with periods from 10 ms to 10 s take about a second, or a second and a half if no
+ranking passes, but ten thousand can take over two minutes. The simulation plays every job, and may
+look at every task for each, so one very long deadline can be slow too, above all on an overloaded
+processor, where it never stops early. There, adding an hourly task to 100 others took from 2 to 40
+seconds, and adding it to 1,000 took from a minute and a half to over two and a half. The closest
+ranking accounts for up to about half of those times.
 
 ## What's proved
 
@@ -84,16 +101,19 @@ has each task once, and the program panics if it hasn't.
 
 Whatever the C module answers, and thanks to those checks:
 
-- The new ranking gives each task exactly one priority, which no other has. No two tasks have the
-  same name.
+- The new ranking, or the closest, gives each task exactly one priority, which no other has. No two
+  tasks have the same name.
 - An accepted ranking meets every deadline, and no other ranking has a larger margin.
 - Unless the result is rejected, each ranking meets every deadline at its margin, and so with any
   shorter execution times. The task that limits the margin misses at every larger one whose times
   fit in 32 bits.
-- A simulated response that's longer than its bound rejects the result, in either ranking, as given
-  or at its margin.
+- A simulated response that's longer than its bound rejects the result, in any of the rankings, as
+  given or at its margin.
 - NO RANKING means that no order of priorities passes, the old one included. The tasks that are
   blamed are from the set, and each of them misses when it's below the others.
+- With NO RANKING, the closest ranking is in order of deadline minus jitter, some task in it misses,
+  and no other ranking has a larger margin. If it has a margin, that's negative, and the set passes
+  once it's cut by that much.
 - A simulated response is the shortest one that satisfies the inequality, or is past the deadline if
   none does.
 - Once the command line and the file are read, the command prints one report, of the plan for that
@@ -101,7 +121,8 @@ Whatever the C module answers, and thanks to those checks:
   it. If it can't be written, the exit code is 4.
 
 As long as the C module's bounds and misses are right, a set is accepted whenever the old ranking or
-any other passes, and no result is rejected.
+any other passes, and no result is rejected. So a set that's been cut by its closest ranking's
+margin is accepted. That it's then given the very same ranking, ties included, is only tested.
 
 ## What's only tested
 
@@ -112,11 +133,13 @@ to five tasks:
   them. Only this ties the inequality to every schedule that the model allows.
 - The simulation runs the jobs that a processor would, and the timeline shows them.
 - Every task that isn't blamed for NO RANKING fits below those that are.
-- The printed rankings, bounds and margins, which a test reads back from the report.
+- The printed rankings, bounds and margins, which a test reads back from the report. That includes
+  the order of ties in the closest ranking.
 
 The C module is also tested against the simulation on sets of up to 40 tasks with times of up to 32
 bits, at deadlines that are only just met, and on a processor that's exactly full. That it ranks by
-period is tested too. Scripts run the built program on thousands of tasks.
+period is tested too. Sets of all these kinds are cut by their closest ranking's margin and planned
+again. Scripts run the built program on thousands of tasks.
 
 Reading the file's rows, columns and times, which names look alike, that a large or a rejected plan
 is printed whole, and the rest of the report's wording have tests of their own.
