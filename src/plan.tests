@@ -161,7 +161,9 @@ test "no ranking has a larger margin than the closest" (seed: u32) {
 }
 
 test "a set that's cut by the closest ranking's margin is accepted in that ranking" (seed: u32) {
-  tasks = each(small_set(seed), large_set(seed), full_set(seed) + [task("extra", longest, 1)])
+  full = full_set(seed)
+  overfull = full + [task("extra", full[full.size - 1].period, 1)]
+  tasks = each(small_set(seed), large_set(seed), overfull)
   :stuck(_, closest) = Plan.of(tasks).proposal else return
   found = closest.margin else return
   again = Plan.of(plain.grown(tasks, found.scale))

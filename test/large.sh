@@ -59,3 +59,14 @@ test "$code" = 1
 printf '%s\n' $header fast,1000,999,1000,0 slow,$longest,4000000,$longest,0 > long.csv
 "$PROGRAM" long.csv > report
 grep -q ' 4000000000  4000000000$' report
+
+# With no microsecond to spare, every job is played up to the longest deadline there can be.
+printf '%s\n' $header fast,1000,1000,1000,0 slow,$longest,1,$longest,0 > starved.csv
+code=0
+"$PROGRAM" starved.csv > report || code=$?
+test "$code" = 1
+sed -n '/^Closest ranking/,$p' report > closest
+grep -q '^Margin: -0.1% ' closest
+grep -q "simulated until $longest\$" closest
+sed 's/^fast,1000,1000,/fast,1000,999,/' starved.csv > cut.csv
+"$PROGRAM" cut.csv > report
