@@ -1,19 +1,24 @@
 # Notes
 
 ## Open questions
-None.
+- Can a task's holds overlap without nesting, as when it takes a, takes b, and then releases a
+  before b? The ticket only says that they may nest, and counts the longest single hold. A chain of
+  overlapping holds could block a task for longer than that, and the file can't show one. So holds
+  are taken to be nested or apart, with a waiting task let in between two that are apart. README.md
+  says how to enter a chain.
 
 ## Rules that must always hold
 1. Every task gets a priority, and no two tasks get the same one.
 2. If a ranking is accepted, every task meets its deadline in the model, however late within its
-   jitter each input arrives.
-3. A task set that passed with the old ranking still passes.
-4. If a simulated response is longer than its calculated bound, the result is rejected.
-5. If every execution time grows by the reported margin, every deadline is still met.
-6. Unless the result is rejected, no order of priorities has a larger margin than the closest
-   ranking, which is shown when none passes.
-7. If every execution time is cut by the closest ranking's margin, and rounded up to a microsecond,
-   the command accepts that same ranking.
+   jitter each input arrives, and wherever in their jobs the tasks take their locks.
+3. A task set that passed with the old ranking still passes, with blocking counted in both.
+4. If a simulated response is longer than its calculated bound, the result is rejected, whether or
+   not the task is blocked.
+5. If every execution time and hold grows by the reported margin, every deadline is still met.
+6. Unless the result is rejected, no order of priorities has a larger margin than the new ranking,
+   or than the closest, which is shown when none passes. Blocking counts in every order.
+7. If every execution time and hold is cut by the closest ranking's margin, and rounded up to a
+   microsecond, the command accepts that same ranking.
 8. A ranking that misses as given is never called accepted, by the report or by the exit code.
 
 ## Other rules
@@ -29,6 +34,8 @@ None.
   file.
 - Columns may come in any order and any letter case. Spaces around a cell are ignored, though only
   plain spaces and tabs may be outside its quotes. A file with no tasks is refused.
+- Any kind of space may separate the entries of a `locks` cell. If several locks have only one user,
+  the first in the file is named, and only once every row has been read without a mistake.
 - Names must differ, and can't be blank or have control characters. Letter case tells names apart.
   Invisible characters don't, and nor does the way that a space or an accent is typed.
 - A rejected result is still printed in full, so that the disagreement can be looked into. If
@@ -38,6 +45,8 @@ None.
 - A miss that the simulation doesn't show rejects the result, as a wrong bound does. So does a search
   that gave up although one of its remaining tasks fits below the others, a new ranking that isn't
   in order of deadline minus jitter, and a margin that could be larger.
+- A `>=` response counts the work that the job itself has left, and not what's left of its blocker's
+  hold.
 - A timeline only counts time that was simulated, so its last column may show `+` for a task that
   never stops. A `--span` that's longer than the simulation makes the columns wider, and shows no
   more time.
