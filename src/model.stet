@@ -5,7 +5,7 @@
 
 // The C module counts in 32 bits.
 pub type Micros = Int where 0 <= it <= 0xffff_ffff
-pub type PositiveMicros = Micros where it >= 1
+pub type PositiveMicros = Int where 1 <= it <= 0xffff_ffff
 
 // Each period brings one job, which is ready once its input has arrived.
 pub data Task {
