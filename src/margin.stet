@@ -1,7 +1,7 @@
-// Finds how far all of a ranking's execution times can grow together, in steps of 0.1%.
+// Finds how far all of a ranking's execution times and holds can grow together, in steps of 0.1%.
 import ./audsley { is_hopeless, is_in_order_of_room }
 import ./legacy { Legacy, was_always_right }
-import ./model { Task, is_in_time, meets_deadline, meets_deadlines, workload }
+import ./model { Hold, Task, is_in_time, meets_deadline, meets_deadlines, workload }
 import ./timing { Timing, is_real_miss }
 
 part proofs/margin
@@ -19,12 +19,27 @@ pub spec fn Margin.is_right(self) -> Bool {
   @timing.is_right() and meets_deadlines(@timing.ranking)
 }
 
-// `grown` is `ranking` with each execution time scaled, and rounded up to a whole microsecond.
+// `grown` is `ranking` with each execution time and hold scaled.
 pub spec fn is_scaled(grown: [Task], ranking: [Task], scale: Int) -> Bool {
   grown.size == ranking.size and every at, task in ranking {
-    grown[at] == Task { ..task, execution: grown[at].execution }
-      and 0 <= grown[at].execution * 1000 - task.execution * scale < 1000
+    differs_only_in_work(grown[at], task)
+      and is_rounded_up(grown[at].execution, task.execution, scale)
+      and every entry, hold in task.holds {
+        is_rounded_up(grown[at].holds[entry].micros, hold.micros, scale)
+      }
   }
+}
+
+// `grown` is `micros` at this scale, rounded up to a whole microsecond.
+spec fn is_rounded_up(grown: Int, micros: Int, scale: Int) -> Bool {
+  0 <= grown * 1000 - micros * scale < 1000
+}
+
+// The tasks are the same, but for the lengths of their execution times and holds.
+spec fn differs_only_in_work(one: Task, other: Task) -> Bool {
+  one == Task { ..other, execution: one.execution, holds: one.holds }
+    and one.holds.size == other.holds.size
+    and every entry, hold in other.holds { one.holds[entry].lock == hold.lock }
 }
 
 // The task at `at` misses its deadline at this scale, and at every larger one.
@@ -65,15 +80,17 @@ pub spec fn can_pass_at(tasks: [Task], scale: Int) -> Bool {
   }
 }
 
-// Each task is the same in both, but for an execution time that's no longer in `shorter`.
+// Each task is the same in both, but for an execution time and holds that are no longer in
+// `shorter`.
 spec fn is_no_longer(shorter: [Task], longer: [Task]) -> Bool {
   shorter.size == longer.size and every at, task in longer {
-    shorter[at] == Task { ..task, execution: shorter[at].execution }
+    differs_only_in_work(shorter[at], task)
       and shorter[at].execution <= task.execution
+      and every entry, hold in task.holds { shorter[at].holds[entry].micros <= hold.micros }
   }
 }
 
-// Execution times needn't grow together, or all the way to the margin.
+// Execution times and holds needn't grow together, or all the way to the margin.
 pub proof fn less_growth_is_safe(shorter: [Task], longer: [Task]) {
   claim if is_no_longer(shorter, longer) and meets_deadlines(longer) { meets_deadlines(shorter) }
 }
@@ -140,5 +157,12 @@ fn largest_scale(task: Task) -> Int { task.deadline * unscaled / task.execution 
 fn scaled(ranking: [Task], scale: Int) -> List<Task> {
   claim is_scaled(result, ranking, scale)
 
-  ranking.map(task => Task { ..task, execution: (task.execution * scale).ceil_div(unscaled) })
+  ranking.map(task => Task {
+    ..task,
+    execution: (task.execution * scale).ceil_div(unscaled),
+    holds: task.holds.map(hold => Hold {
+      ..hold,
+      micros: (hold.micros * scale).ceil_div(unscaled),
+    }),
+  })
 }

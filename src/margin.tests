@@ -1,6 +1,6 @@
 import ./audsley
 import ./plain
-import ./samples { longest, small_set, task }
+import ./samples { holding, longest, small_set, task }
 
 fn summary(ranking: [Task]) -> (Int, Text)? {
   find(ranking).map(margin => (margin.scale, margin.bottleneck))
@@ -24,6 +24,12 @@ test "the extreme times don't overflow" {
   expect summary([task("a", longest, 1)]) == (longest * 1000, "a")
   expect summary([task("a", longest, longest)]) == (1000, "a")
   expect find([task("a", 1, longest)]) is none
+}
+
+test "holds grow and shrink with the execution time, and each is rounded up" {
+  ranking = [holding(task("a", 100, 10), [("bus", 10), ("log", 3)])]
+  expect scaled(ranking, 1500) == [holding(task("a", 100, 15), [("bus", 15), ("log", 5)])]
+  expect scaled(ranking, 1) == [holding(task("a", 100, 1), [("bus", 1), ("log", 1)])]
 }
 
 fn plain_bounds(ranking: [Task], thousandths: Int) -> List<Int?> {

@@ -7,6 +7,9 @@
 pub type Micros = Int where 0 <= it <= 0xffff_ffff
 pub type PositiveMicros = Int where 1 <= it <= 0xffff_ffff
 
+// The longest that a task keeps a lock at a time. It's part of the task's execution time.
+pub data Hold { lock: Text, micros: PositiveMicros }
+
 // Each period brings one job, which is ready once its input has arrived.
 pub data Task {
   name: Text,
@@ -14,7 +17,8 @@ pub data Task {
   execution: PositiveMicros,  // The most processor time that one job needs.
   deadline: PositiveMicros,   // This counts from the start of the period, as a response does.
   jitter: Micros,             // How long after the start of the period the input may arrive.
-} where deadline <= period
+  holds: List<Hold> = [],
+} where deadline <= period and every hold in holds { hold.micros <= execution }
 
 // The most work that these tasks can make ready within a window of time.
 pub spec fn workload(tasks: [Task], window: Int) -> Int {

@@ -1,5 +1,5 @@
 // A slow, obvious processor to compare with. It shares no code or formula with the program.
-import ./model { Task }
+import ./model { Hold, Task }
 
 data Job { position: Size, period_start: Int, ready: Int, left: Int }
 
@@ -46,6 +46,22 @@ pub fn worst_case(ranking: [Task], until: Int) -> Run {
   run(ranking, until, task => -task.jitter, (_, period_start) => max(-period_start, 0))
 }
 
+pub fn ceiling(ranking: [Task], lock: Str) -> Size {
+  ranking.find_where(task => task.holds.any(hold => hold.lock == lock)) else panic("it's in use")
+}
+
+// The longest hold, by a lower task, of a lock whose ceiling is at or above the task at `position`.
+pub fn blocker(ranking: [Task], position: Size) -> (Size, Hold)? {
+  var candidates = List<(Size, Hold)>()
+  for lower in position + 1..ranking.size {
+    for hold in ranking[lower].holds {
+      if ceiling(ranking, hold.lock) <= position { candidates.push((lower, hold)) }
+    }
+  }
+
+  candidates.sorted_by(((_, hold)) => -hold.micros).first()
+}
+
 // Each task's first response in the worst case, or none if that misses the deadline.
 pub fn bounds(ranking: [Task]) -> List<Int?> {
   responses = worst_case(ranking, ranking.map(task => task.deadline).max() else 0).responses
@@ -57,9 +73,16 @@ pub fn bounds(ranking: [Task]) -> List<Int?> {
 
 pub fn passes(ranking: [Task]) -> Bool { bounds(ranking).all(bound => bound is not none) }
 
-// Scales every execution time, and rounds it up.
+// Scales every execution time and hold, and rounds it up.
 pub fn grown(ranking: [Task], thousandths: Int) -> List<Task> {
-  ranking.map(task => Task { ..task, execution: (task.execution * thousandths + 999) / 1000 })
+  ranking.map(task => Task {
+    ..task,
+    execution: (task.execution * thousandths + 999) / 1000,
+    holds: task.holds.map(hold => Hold {
+      ..hold,
+      micros: (hold.micros * thousandths + 999) / 1000,
+    }),
+  })
 }
 
 pub fn every_ranking(tasks: [Task]) -> List<List<Task>> {

@@ -1,6 +1,6 @@
 // Task sets that the tests share.
 import random
-import ./model { Micros, PositiveMicros, Task }
+import ./model { Hold, Micros, PositiveMicros, Task }
 
 pub const longest = 0xffff_ffff
 
@@ -12,6 +12,10 @@ pub fn task(
   jitter: Micros = 0,
 ) -> Task {
   Task { name, period, execution, deadline: deadline else period, jitter }
+}
+
+pub fn holding(row: Task, holds: [(Str, PositiveMicros)]) -> Task {
+  Task { ..row, holds: holds.map(((lock, micros)) => Hold { lock, micros }) }
 }
 
 // The old rule puts "late" second, where it misses. It passes if it goes first.
@@ -34,6 +38,25 @@ pub fn small_set(seed: u32) -> List<Task> {
 
   tasks
 }
+
+// Gives the tasks holds on up to three locks, each of which has at least two users.
+pub fn with_locks(tasks: [Task], seed: u32) -> List<Task> {
+  var rng = random.new(~seed), locks: List<Text> = ["a", "b", "c"]
+  holds = tasks.map(row => {
+    rng.shuffle(edit locks)
+    locks[..rng.below(4)].map(lock => Hold { lock, micros: 1 + rng.below(row.execution) })
+  })
+
+  List.filled_by(tasks.size, at => {
+    in_common = holds[at].filter(hold => {
+      holds.count(others => others.any(other => other.lock == hold.lock)) > 1
+    })
+
+    Task { ..tasks[at], holds: in_common }
+  })
+}
+
+pub fn locked_set(seed: u32) -> List<Task> { with_locks(small_set(seed), seed) }
 
 // Up to 40 tasks, with unrelated times of any size. The periods are within 30 times of each other,
 // which keeps a simulation short.
