@@ -48,7 +48,7 @@ test "the bounds are the plain processor's worst responses" (seed: u32) {
 test "many tasks with long times have the simulation's worst responses" (seed: u32) {
   ranking = large_set(seed)
   bounds = Legacy.response_times(ranking)
-  for position, worst in simulation.run(ranking, _ => {}).worst {
+  for position, worst in simulation.run(ranking, none, _ => {}).worst {
     expected = if worst.micros <= ranking[position].deadline { some(worst.micros) } else { none }
     expect bounds[position] == expected
     expect Legacy.response_time(ranking[position], ranking[..position]) == expected
@@ -84,6 +84,7 @@ test "no other timing of periods and inputs beats a bound" (seed: u32, arrivals:
     (task, _) => {
       [0, Int(task.jitter), delays.below(task.jitter + 1)][delays.below(3)]
     },
+    (_, _) => [],
   )
 
   for position, bound in Legacy.response_times(ranking) {

@@ -1,7 +1,10 @@
 // A slow, obvious processor to compare with. It shares no code or formula with the program.
 import ./model { Hold, Task }
 
-data Job { position: Size, period_start: Int, ready: Int, left: Int }
+// A job holds the lock once it has run for `from`, and until it has run for `to`.
+pub data Section { lock: Text, from: Int, to: Int }
+
+data Job { position: Size, period_start: Int, ready: Int, left: Int, sections: List<Section> }
 
 pub data Run {
   running: List<Size?>,        // The position in the ranking that ran in each microsecond.
@@ -9,25 +12,29 @@ pub data Run {
 }
 
 // Runs one microsecond at a time. `lateness` is given a task and the start of one of its periods.
+// `sections_of` is given its position instead, and says where that period's job holds its locks.
 pub fn run(
   ranking: [Task],
   until: Int,
   first_start: fn(Task) -> Int,
   lateness: fn(Task, Int) -> Int,
+  sections_of: fn(Size, Int) -> List<Section>,
 ) -> Run {
   var jobs = List<Job>()
   for position, task in ranking {
     var period_start = first_start(task)
     while period_start < until {
       ready = period_start + lateness(task, period_start)
-      jobs.push(Job { position, period_start, ready, left: task.execution })
+      sections = sections_of(position, period_start)
+      jobs.push(Job { position, period_start, ready, left: task.execution, sections })
       period_start += task.period
     }
   }
 
   var outcome = Run { running: [], responses: ranking.map(_ => List<Int>()) }
   for now in 0..until {
-    if edit jobs.first_where(job => job.ready <= now and job.left > 0) is some(job) {
+    if next_job(ranking, jobs, now) is some(next) {
+      edit job = jobs[next]
       outcome.running.push(job.position)
       job.left -= 1
       if job.left == 0 {
@@ -41,9 +48,45 @@ pub fn run(
   outcome
 }
 
-// Every first input arrives at time 0, as late as it may, and the later ones are on time.
-pub fn worst_case(ranking: [Task], until: Int) -> Run {
-  run(ranking, until, task => -task.jitter, (_, period_start) => max(-period_start, 0))
+// The first ready job runs, unless another holds a lock whose ceiling it isn't above.
+fn next_job(ranking: [Task], jobs: [Job], now: Int) -> Int? {
+  var next = try jobs.find_where(job => job.ready <= now and job.left > 0)
+  var level: Int = jobs[next].position
+  for at, job in jobs {
+    done = ranking[job.position].execution - job.left
+    for section in job.sections {
+      if section.from < done < section.to and ceiling(ranking, section.lock) <= level {
+        next = at
+        level = ceiling(ranking, section.lock)
+      }
+    }
+  }
+
+  next
+}
+
+// Every first input arrives at time 0, as late as it may, and the later ones are on time. If a hold
+// is given, its task's first job took the lock just before then.
+pub fn worst_case(ranking: [Task], until: Int, held: (Size, Hold)? = none) -> Run {
+  run(
+    ranking,
+    until,
+    task => -task.jitter,
+    (_, period_start) => max(-period_start, 0),
+    (position, period_start) => {
+      if held is some((holder, hold))
+          and position == holder
+          and period_start == -ranking[holder].jitter {
+        [Section { lock: hold.lock, from: -1, to: hold.micros }]
+      } else {
+        []
+      }
+    },
+  )
+}
+
+pub fn own_run(ranking: [Task], position: Size, until: Int) -> Run {
+  worst_case(ranking, until, blocker(ranking, position))
 }
 
 pub fn ceiling(ranking: [Task], lock: Str) -> Size {
@@ -62,11 +105,11 @@ pub fn blocker(ranking: [Task], position: Size) -> (Size, Hold)? {
   candidates.sorted_by(((_, hold)) => -hold.micros).first()
 }
 
-// Each task's first response in the worst case, or none if that misses the deadline.
+// Each task's first response in its own run, or none if that misses the deadline.
 pub fn bounds(ranking: [Task]) -> List<Int?> {
-  responses = worst_case(ranking, ranking.map(task => task.deadline).max() else 0).responses
   List.filled_by(ranking.size, position => {
-    response = try responses[position].first()
+    response =
+      try own_run(ranking, position, ranking[position].deadline).responses[position].first()
     if response <= ranking[position].deadline { some(response) } else { none }
   })
 }

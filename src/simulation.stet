@@ -2,6 +2,10 @@
 //
 // It plays the model's worst case. Every task's first input arrives at time 0, as late as it may,
 // and all later inputs are on time. A job that misses its deadline still runs to its end.
+//
+// In a run with a blocker, the holder's first job has just taken the lock at time 0, and keeps it
+// until it has run for the hold. No other lock is taken.
+import ./locks { Blocker }
 import ./model { Micros, PositiveMicros, Task, is_in_time, is_within_every_bound, workload }
 
 part proofs/simulation, proofs/first_jobs
@@ -26,9 +30,36 @@ pub spec fn Response.is_reached(self, task: Task, higher: [Task]) -> Bool {
 
 // Runs until the processor is first idle, since no work carries over from there. If it's never
 // idle, the longest deadline is enough for every first job to have finished or missed.
-pub fn run(ranking: [Task], on_slice: fn(Slice)) -> Run {
+pub fn run(ranking: [Task], blocker: Blocker?, on_slice: fn(Slice)) -> Run {
+  run_for_top(ranking, ranking.size, blocker, on_slice)
+}
+
+// Takes each task's response from a run with its own blocker. If there are fewer blockers than
+// tasks, the lower tasks only take part as holders.
+pub fn run_each(ranking: [Task], blockers: [Blocker?]) -> Run {
+  // A hold only reorders the work, so this run's end is every run's.
+  var outcome = run(ranking[..blockers.size], none, _ => {})
+
+  // Neighbors often have the same blocker, and then the run for the lowest does for them all.
+  var played: Blocker? = none, responses = List<Response>()
+  for at, blocker in reverse blockers {
+    if blocker is none { continue }
+    if blocker != played {
+      responses = run_for_top(ranking, at + 1, blocker, _ => {}).worst
+      played = blocker
+    }
+
+    outcome.worst[at] = responses[at]
+  }
+
+  outcome
+}
+
+// Stops as soon as none of the `count` highest tasks is ready. They've had their longest responses
+// by then, and the rest of the run can be far longer.
+fn run_for_top(ranking: [Task], count: Size, blocker: Blocker?, on_slice: fn(Slice)) -> Run {
   claim terminates
-  claim result.worst.size == ranking.size
+  claim result.worst.size == count
 
   // No job takes longer than the response-time inequality allows.
   claim every at in 0..ranking.size {
@@ -42,6 +73,8 @@ pub fn run(ranking: [Task], on_slice: fn(Slice)) -> Run {
   horizon = ranking.map(task => task.deadline).max() else return Run { end: 0, worst: [] }
   var jobs = ranking.map(task => Job { period_start: -task.jitter, left: task.execution })
   var worst = ranking.map(_ => Response { micros: 0, is_finished: false }), now = 0
+  (holder, ceiling) = (blocker?.holder else 0, blocker?.ceiling else 0)
+  var hold_left: Int = locks.wait_for(blocker)
   proof all_start_waiting(ranking, jobs, worst)
   while now < horizon {
     // Each task is still on its first job, or has shown its worst case.
@@ -53,9 +86,13 @@ pub fn run(ranking: [Task], on_slice: fn(Slice)) -> Run {
       is_within_every_bound(ranking[at], ranking[..at], worst[at].micros)
     }
 
-    position = jobs.find_where(job => job.period_start <= now) else break
-    var stop = min(now + jobs[position].left, horizon)
-    for at, higher in jobs[..position] {
+    ready = jobs[..count].find_where(job => job.period_start <= now) else break
+
+    // With the lock, the holder runs as if it were just above the ceiling.
+    is_holding = hold_left > 0 and ready >= ceiling
+    position = if is_holding { holder } else { ready }
+    var stop = min(now + if is_holding { hold_left } else { jobs[position].left }, horizon)
+    for at, higher in jobs[..if is_holding { ceiling } else { ready }] {
       invariant now < stop <= min(now + jobs[position].left, horizon)
       invariant every above in 0..at { stop <= jobs[above].period_start }
 
@@ -68,6 +105,7 @@ pub fn run(ranking: [Task], on_slice: fn(Slice)) -> Run {
     edit job = jobs[position]
     on_slice(Slice { position, from: now, to: stop, due: job.period_start + task.deadline })
     job.left -= stop - now
+    if is_holding { hold_left -= stop - now }
     now = stop
     if job.left == 0 {
       worst[position].keep_longer(job.response(now))
@@ -81,6 +119,7 @@ pub fn run(ranking: [Task], on_slice: fn(Slice)) -> Run {
   proof respond_in_time(ranking, jobs, now)
   for position, job in jobs { worst[position].keep_longer(job.response(now)) }
 
+  worst.truncate(count)
   Run { end: now, worst }
 }
 

@@ -1,26 +1,28 @@
 import ./plain
-import ./samples { late_input, longest, small_set, task }
+import ./samples {
+  holding, large_set, late_input, locked_set, longest, small_set, task, with_locks,
+}
 
 fn finished(micros: Int) -> Response { Response { micros, is_finished: true } }
 
 test "a response counts from the start of the period, and may pass the deadline" {
-  expect run(late_input(), _ => {}) == Run { end: 7, worst: [finished(3), finished(17)] }
+  expect run(late_input(), none, _ => {}) == Run { end: 7, worst: [finished(3), finished(17)] }
 }
 
 test "a task that never gets to run is seen to miss" {
-  expect run([task("hog", 5, 5), task("starved", 20, 2)], _ => {})
+  expect run([task("hog", 5, 5), task("starved", 20, 2)], none, _ => {})
     == Run { end: 20, worst: [finished(5), Response { micros: 22, is_finished: false }] }
 }
 
 test "the longest times take only a few steps" {
   ranking = [task("a", longest, 1), task("b", longest, longest - 1, jitter: longest)]
-  expect run(ranking, _ => {}).worst == [finished(1), finished(2 * longest)]
+  expect run(ranking, none, _ => {}).worst == [finished(1), finished(2 * longest)]
 }
 
 test "it runs what the plain processor runs, and sees the same responses" (seed: u32) {
   ranking = small_set(seed)
   var running = List<Size?>()
-  outcome = run(ranking, slice => {
+  outcome = run(ranking, none, slice => {
     expect slice.from == running.size and slice.from < slice.to
     for _ in slice.from..slice.to { running.push(slice.position) }
   })
@@ -34,5 +36,53 @@ test "it runs what the plain processor runs, and sees the same responses" (seed:
     } else {
       expect worst.is_finished and much_longer.responses[position].max() == worst.micros
     }
+  }
+}
+
+test "only a task above the ceiling preempts the holder" {
+  ranking = [
+    task("top", 4, 1),
+    holding(task("user", 20, 2), [("bus", 1)]),
+    holding(task("holder", 40, 5), [("bus", 4)]),
+  ]
+  var order = List<(Size, Int)>()
+  _ = run(ranking, locks.blockers(ranking)[1], slice => order.push((slice.position, slice.to)))
+  expect order == [(0, 1), (2, 4), (0, 5), (2, 6), (1, 8), (0, 9), (2, 10)]
+}
+
+test "a task that's blocked until the simulation ends is seen to miss" {
+  ranking = [holding(task("a", 10, 2), [("bus", 1)]), holding(task("b", 10, 30), [("bus", 30)])]
+  expect run_each(ranking, locks.blockers(ranking)).worst[0]
+    == Response { micros: 12, is_finished: false }
+}
+
+test "each task's own run is the plain processor's" (seed: u32) {
+  ranking = locked_set(seed)
+  blockers = locks.blockers(ranking)
+  outcome = run_each(ranking, blockers)
+  for position, blocker in blockers {
+    var running = List<Size?>()
+    _ = run(ranking, blocker, slice => {
+      for _ in slice.from..slice.to { running.push(slice.position) }
+    })
+
+    expect running == plain.own_run(ranking, position, outcome.end).running
+    worst = outcome.worst[position]
+    if plain.bounds(ranking)[position] is none {
+      expect worst.micros > ranking[position].deadline
+    } else {
+      expect worst.is_finished
+      expect plain.own_run(ranking, position, 400).responses[position].max() == worst.micros
+    }
+  }
+}
+
+test "sharing runs and stopping them early changes no response" (seed: u32) {
+  ranking = with_locks(each(small_set(seed), large_set(seed)), seed)
+  blockers = locks.blockers(ranking)
+  outcome = run_each(ranking, blockers)
+  for position, blocker in blockers {
+    whole = run(ranking, blocker, _ => {})
+    expect outcome.worst[position] == whole.worst[position] and outcome.end == whole.end
   }
 }

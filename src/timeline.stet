@@ -18,7 +18,7 @@ pub fn draw(ranking: [Task], span: PositiveMicros) -> Text {
 
   // A run can have billions of slices, so it's played again here instead of being kept.
   var cells = ranking.map(_ => List.filled(columns, Cell {}))
-  run = simulation.run(ranking, slice => add_slice(edit cells[slice.position], slice, step))
+  run = simulation.run(ranking, none, slice => add_slice(edit cells[slice.position], slice, step))
   shown = min(columns, run.end.ceil_div(step))
 
   var rows: List<List<Text>> = [["", axis(shown, step)]]

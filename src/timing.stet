@@ -36,7 +36,7 @@ pub fn Timing.of(ranking: [Task]) -> Timing {
   Timing {
     ranking,
     bounds: Legacy.response_times(ranking),
-    simulated: simulation.run(ranking, _ => {}),
+    simulated: simulation.run(ranking, none, _ => {}),
   }
 }
 
