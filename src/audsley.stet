@@ -1,14 +1,20 @@
 // Audsley's algorithm: give the lowest free priority to a task that meets its deadline below all
-// the unplaced ones, and repeat. A response depends on which tasks are higher and not on their
-// order, so no choice ever has to be undone.
+// the unplaced ones, and repeat. A response depends on which tasks are higher and lower, and not on
+// their order. And a placed task can block for no longer than it would run if it were higher. So no
+// choice ever has to be undone.
 import ./legacy { Legacy, was_always_right }
-import ./model { Task, is_in_time, meets_deadline, meets_deadlines, workload }
+import ./locks
+import ./model {
+  Micros, Task, blocking_at, is_in_time, longest_hold, meets_deadline_at, meets_deadline,
+  meets_deadlines, workload,
+}
 
 part proofs/audsley
 
 pub type Search =
   | ranked(List<Task>)
-  | stuck(List<Task>)  // One of these has to be the lowest of them, and none can be.
+  // One of the rivals has to be the lowest of them, and none can be, above the placed tasks.
+  | stuck(rivals: List<Task>, placed: List<Task>)
 
 pub spec fn is_hopeless(tasks: [Task]) -> Bool {
   every ranking: List<Task> {
@@ -16,8 +22,8 @@ pub spec fn is_hopeless(tasks: [Task]) -> Bool {
   }
 }
 
-pub spec fn none_can_be_lowest(tasks: [Task]) -> Bool {
-  every at in 0..tasks.size { not meets_deadline(tasks[at], tasks.without(at)) }
+pub spec fn none_can_be_lowest(tasks: [Task], blocking: Int) -> Bool {
+  every at in 0..tasks.size { not meets_deadline(tasks[at], tasks.without(at), blocking) }
 }
 
 pub spec fn is_among(few: [Task], many: [Task]) -> Bool {
@@ -32,33 +38,36 @@ pub spec fn is_in_order_of_room(tasks: [Task]) -> Bool {
   }
 }
 
-// They're some of the tasks, in such an order that if any of them can be lowest, the last one can.
-// So one simulation in this order is enough to confirm that a search was stuck.
-pub spec fn are_rivals(rivals: [Task], tasks: [Task]) -> Bool {
-  rivals.size > 0 and is_among(rivals, tasks) and is_in_order_of_room(rivals)
+// With those below them, they're all of the tasks. They're in such an order that if any of them can
+// be lowest, the last one can. So timing this order is enough to confirm that a search was stuck.
+pub spec fn are_rivals(rivals: [Task], below: [Task], tasks: [Task]) -> Bool {
+  rivals.size > 0 and is_permutation(rivals + below, tasks) and is_in_order_of_room(rivals)
 }
 
 // Each of `lower` meets its deadline, if they're ranked in this order below all of `higher`.
 pub spec fn fit_below(lower: [Task], higher: [Task]) -> Bool {
-  every at in 0..lower.size { meets_deadline(lower[at], higher + lower[..at]) }
+  every at in higher.size..higher.size + lower.size { meets_deadline_at(higher + lower, at) }
 }
 
 // Each time that the C module reported a miss, the model agrees.
 pub spec fn every_miss_was_real() -> Bool {
-  every Legacy.response_time(task, higher) returned bound {
-    bound is not none or not meets_deadline(task, higher)
+  every Legacy.response_time(task, higher, blocking) returned bound {
+    bound is not none or not meets_deadline(task, higher, blocking)
   }
 }
 
 pub fn search(tasks: [Task]) -> Search {
   // Every task gets exactly one place.
   claim if result is :ranked(ranking) { is_permutation(ranking, tasks) }
-  claim if result is :stuck(rivals) { are_rivals(rivals, tasks) }
+  claim if result is :stuck(rivals, placed) { are_rivals(rivals, placed, tasks) }
 
   // Unless the C module wrongly reports a miss, the search only gives up if no ranking passes. So
   // it can't lose a set that the old ranking passes.
-  claim if result is :stuck(_) and every_miss_was_real() { is_hopeless(tasks) }
-  claim if result is :stuck(rivals) and every_miss_was_real() { none_can_be_lowest(rivals) }
+  claim if result is :stuck(_, _) and every_miss_was_real() { is_hopeless(tasks) }
+  claim if result is :stuck(rivals, placed) and every_miss_was_real() {
+    none_can_be_lowest(rivals, longest_hold(rivals, placed))
+  }
+
   claim if result is :ranked(ranking) and was_always_right() {
     meets_deadlines(ranking) and is_in_order_of_room(ranking)
   }
@@ -73,12 +82,13 @@ pub fn search(tasks: [Task]) -> Search {
     invariant if was_always_right() { fit_below(placed, unplaced) }
     invariant if was_always_right() { is_in_order_of_room(unplaced + placed) }
 
-    lowest = find_lowest(unplaced) else {
-      proof stuck_is_hopeless(unplaced, tasks)
-      return :stuck(unplaced)
+    blocking = locks.blocking(unplaced, placed)
+    lowest = find_lowest(unplaced, blocking) else {
+      proof stuck_is_hopeless(unplaced, placed, tasks)
+      return :stuck(unplaced, placed)
     }
 
-    proof last_fits_if_any_does(unplaced, lowest)
+    proof last_fits_if_any_does(unplaced, blocking, lowest)
     proof placing_keeps_the_fit(unplaced, placed, lowest)
     placed.insert(0, unplaced.remove(lowest))
   }
@@ -104,20 +114,23 @@ pub fn is_in_preferred_order(ranking: [Task]) -> Bool {
 fn room(task: Task) -> Int { task.deadline - task.jitter }
 
 // Finds the last of the tasks that meets its deadline below all the others.
-fn find_lowest(tasks: [Task]) -> Size? {
-  claim if result is none and every_miss_was_real() { none_can_be_lowest(tasks) }
+fn find_lowest(tasks: [Task], blocking: Micros) -> Size? {
+  claim if result is none and every_miss_was_real() { none_can_be_lowest(tasks, blocking) }
   claim if result is some(at) {
-    at < tasks.size and (not was_always_right() or meets_deadline(tasks[at], tasks.without(at)))
+    at < tasks.size
+      and (not was_always_right() or meets_deadline(tasks[at], tasks.without(at), blocking))
   }
 
   claim if result is some(at) and every_miss_was_real() {
-    every later in at + 1..tasks.size { not meets_deadline(tasks[later], tasks.without(later)) }
+    every later in at + 1..tasks.size {
+      not meets_deadline(tasks[later], tasks.without(later), blocking)
+    }
   }
 
   for at, task in reverse tasks {
     var others = copy tasks
     others.remove(at)
-    if Legacy.response_time(task, others) is not none { return at }
+    if Legacy.response_time(task, others, blocking) is not none { return at }
   }
 
   none

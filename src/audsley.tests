@@ -1,5 +1,5 @@
 import ./plain
-import ./samples { late_input, small_set, task }
+import ./samples { holding, late_input, locked_set, small_set, task }
 
 test "a task whose input is late goes above one with a shorter period" {
   expect search(late_input()) == :ranked(late_input().reversed())
@@ -12,7 +12,15 @@ test "tasks that tie keep their order" {
 
 test "only the tasks that couldn't be placed are blamed" {
   rivals = [task("a", 100, 3, deadline: 5), task("b", 100, 3, deadline: 5)]
-  expect search(rivals + [task("easy", 100, 1)]) == :stuck(rivals)
+  expect search(rivals + [task("easy", 100, 1)]) == :stuck(rivals, [task("easy", 100, 1)])
+}
+
+test "a task that's been placed can block those that are left" {
+  urgent = holding(task("urgent", 100, 3, deadline: 5), [("bus", 1)])
+  (brief, long) =
+    (holding(task("log", 100, 9), [("bus", 2)]), holding(task("log", 100, 9), [("bus", 3)]))
+  expect search([brief, urgent]) == :ranked([urgent, brief])
+  expect search([long, urgent]) == :stuck([urgent], [long])
 }
 
 test "if the analysis refuses the preferred task, the next one is tried" {
@@ -22,12 +30,13 @@ test "if the analysis refuses the preferred task, the next one is tried" {
 }
 
 test "it finds a ranking that passes whenever there is one" (seed: u32) {
-  tasks = small_set(seed)
+  tasks = each(small_set(seed), locked_set(seed))
   passing = plain.every_ranking(tasks).filter(plain.passes)
   match search(tasks) {
     :ranked(ranking) => expect passing.has(ranking)
-    :stuck(rivals) =>
-      expect passing.is_empty() and not plain.every_ranking(rivals).any(plain.passes)
+    :stuck(rivals, placed) => expect passing.is_empty()
+      and plain.every_ranking(rivals)
+        .all(order => plain.bounds(order + placed)[..order.size].has(none))
   }
 }
 

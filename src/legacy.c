@@ -20,20 +20,27 @@ static rta_task *convert_all(TaskList tasks) {
   return converted;
 }
 
-static IntOrNone bound_of(rta_task task, const rta_task *higher, size_t count) {
+// The old module knows nothing of locks, so blocking is added to the task's own work. A sum that
+// doesn't fit in 32 bits is longer than any deadline.
+static IntOrNone bound_of(rta_task task, int64_t blocking, const rta_task *higher, size_t count) {
+  if (task.execution + blocking > UINT32_MAX) return (IntOrNone){.is_some = false};
+  task.execution += (uint32_t)blocking;
+
   uint32_t response = 0;
   bool meets_deadline = rta_response_time(&task, higher, count, &response);
   return (IntOrNone){.is_some = meets_deadline, .value = response};
 }
 
-static IntOrNone legacy_response_time(Task task, TaskList higher) {
-  return bound_of(convert(task), convert_all(higher), higher.size);
+static IntOrNone legacy_response_time(Task task, TaskList higher, int64_t blocking) {
+  return bound_of(convert(task), blocking, convert_all(higher), higher.size);
 }
 
-static IntOrNoneList legacy_response_times(TaskList ranking) {
+static IntOrNoneList legacy_response_times(TaskList ranking, IntList blocking) {
   rta_task *tasks = convert_all(ranking);
   IntOrNoneList bounds = {0};
-  for (size_t i = 0; i < ranking.size; i++) stet_push(&bounds, bound_of(tasks[i], tasks, i));
+  for (size_t i = 0; i < ranking.size; i++) {
+    stet_push(&bounds, bound_of(tasks[i], blocking.data[i], tasks, i));
+  }
   return bounds;
 }
 

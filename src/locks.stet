@@ -1,11 +1,9 @@
 // Finds who can block whom in a ranking. A lock's *ceiling* is the position of its highest user.
 // While a task holds the lock, only the tasks above that ceiling can preempt it.
-import ./model { PositiveMicros, Task }
+import ./model { Micros, PositiveMicros, Task }
 
 // A hold that keeps the tasks from `ceiling` down to just above `holder` waiting.
 pub data Blocker { holder: Size, ceiling: Size, lock: Text, micros: PositiveMicros }
-
-pub fn Blocker.blocks(self, position: Int) -> Bool { @ceiling <= position < @holder }
 
 pub fn ceilings(ranking: [Task]) -> Map<Text, Size> {
   var found = Map<Text, Size>()
@@ -36,4 +34,17 @@ pub fn blockers(ranking: [Task]) -> List<Blocker?> {
   longest
 }
 
-pub fn wait_for(blocker: Blocker?) -> model.Micros { blocker?.micros else 0 }
+pub fn wait_for(blocker: Blocker?) -> Micros { blocker?.micros else 0 }
+
+// How long `lower` can block the lowest of `upper`, whichever task that is.
+pub fn blocking(upper: [Task], lower: [Task]) -> Micros {
+  used = ceilings(upper)
+  var longest: Micros = 0
+  for task in lower {
+    for hold in task.holds {
+      if used.has(hold.lock) { longest = max(longest, hold.micros) }
+    }
+  }
+
+  longest
+}

@@ -27,6 +27,7 @@ test "each blocker is the one that a plain search finds" (seed: u32) {
   for at, found in blockers(ranking) {
     expect found.map(blocker => (blocker.holder, blocker.lock, blocker.micros))
       == plain.blocker(ranking, at).map(((holder, hold)) => (holder, hold.lock, hold.micros))
+    expect blocking(ranking[..at + 1], ranking[at + 1..]) == wait_for(found)
     if found is some(blocker) {
       expect blocker.ceiling == plain.ceiling(ranking, blocker.lock)
     }

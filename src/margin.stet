@@ -1,7 +1,8 @@
 // Finds how far all of a ranking's execution times and holds can grow together, in steps of 0.1%.
 import ./audsley { is_hopeless, is_in_order_of_room }
 import ./legacy { Legacy, was_always_right }
-import ./model { Hold, Task, is_in_time, meets_deadline, meets_deadlines, workload }
+import ./locks
+import ./model { Hold, Task, blocking_at, is_in_time, meets_deadline_at, meets_deadlines, workload }
 import ./timing { Timing, is_real_miss }
 
 part proofs/margin
@@ -46,9 +47,7 @@ spec fn differs_only_in_work(one: Task, other: Task) -> Bool {
 spec fn misses_from(ranking: [Task], at: Int, least: Int) -> Bool {
   0 <= at < ranking.size and every scale: Int {
     every grown: List<Task> {
-      if scale >= least and is_scaled(grown, ranking, scale) {
-        not meets_deadline(grown[at], grown[..at])
-      }
+      if scale >= least and is_scaled(grown, ranking, scale) { not meets_deadline_at(grown, at) }
     }
   }
 }
@@ -113,8 +112,10 @@ pub fn find(ranking: [Task]) -> Margin? {
     }
 
     middle = (passing + failing) / 2
-    if Legacy.response_times(scaled(ranking, middle)).find(none) is some(missed) {
-      proof a_miss_stays(ranking, scaled(ranking, middle), missed, middle)
+    grown = scaled(ranking, middle)
+    blocking = locks.blockers(grown).map(locks.wait_for)
+    if Legacy.response_times(grown, blocking).find(none) is some(missed) {
+      proof a_miss_stays(ranking, grown, missed, middle)
       failing = middle
       bottleneck = ranking[missed].name
     } else {
@@ -147,7 +148,7 @@ fn misses_at(ranking: [Task], at: Size, scale: Int) -> Bool {
   if ranking.any(task => task.execution * scale > unscaled * Int(u32.max_value())) { return true }
   grown = scaled(ranking, scale)
   proof a_miss_stays(ranking, grown, at, scale)
-  is_real_miss(grown[at], grown[..at])
+  is_real_miss(grown[at], grown[..at], locks.blocking(grown[..at + 1], grown[at + 1..]))
 }
 
 // Beyond this scale, the task's execution alone is longer than its deadline.

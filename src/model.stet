@@ -25,38 +25,67 @@ pub spec fn workload(tasks: [Task], window: Int) -> Int {
   tasks.sum(task => (window + task.jitter).ceil_div(task.period) * task.execution)
 }
 
-// The response-time inequality. A job is done by `response` if the window from its latest input
-// until then has room for the job itself, and for all the higher jobs that can become ready in it.
-pub spec fn is_in_time(task: Task, higher: [Task], response: Int) -> Bool {
-  window = response - task.jitter
-  task.jitter < response <= task.deadline and task.execution + workload(higher, window) <= window
-}
-
-pub spec fn meets_deadline(task: Task, higher: [Task]) -> Bool {
-  any response: Micros { is_in_time(task, higher, response) }
-}
-
-pub spec fn meets_deadlines(ranking: [Task]) -> Bool {
-  every at in 0..ranking.size { meets_deadline(ranking[at], ranking[..at]) }
-}
-
-// What the C module may answer: a bound that satisfies the inequality, or none if no bound does.
-pub spec fn is_right_answer(task: Task, higher: [Task], answer: Micros?) -> Bool {
-  if answer is some(bound) {
-    is_in_time(task, higher, bound)
-  } else {
-    not meets_deadline(task, higher)
+pub spec fn is_used(lock: Str, tasks: [Task]) -> Bool {
+  any task in tasks {
+    any hold in task.holds { hold.lock == lock }
   }
 }
 
-pub spec fn are_right_answers(ranking: [Task], answers: [Micros?]) -> Bool {
-  answers.size == ranking.size
-    and every at in 0..ranking.size { is_right_answer(ranking[at], ranking[..at], answers[at]) }
+// The longest single hold, by a task in `lower`, of a lock that a task in `upper` uses too.
+pub spec fn longest_hold(upper: [Task], lower: [Task]) -> Int {
+  holds = lower.flat_map(task => task.holds).filter(hold => is_used(hold.lock, upper))
+  holds.map(hold => hold.micros).max() else 0
+}
+
+// A lock's ceiling is at or above a task just if that task or a higher one uses it.
+pub spec fn blocking_at(ranking: [Task], at: Int) -> Int {
+  if 0 <= at < ranking.size { longest_hold(ranking[..at + 1], ranking[at + 1..]) } else { 0 }
+}
+
+// The response-time inequality. A job is done by `response` if the window from its latest input
+// until then has room for the job itself, for its blocking, and for all the higher jobs that can
+// become ready in it.
+pub spec fn is_in_time(task: Task, higher: [Task], blocking: Int, response: Int) -> Bool {
+  window = response - task.jitter
+  task.jitter < response <= task.deadline
+    and task.execution + blocking + workload(higher, window) <= window
+}
+
+pub spec fn meets_deadline(task: Task, higher: [Task], blocking: Int) -> Bool {
+  any response: Micros { is_in_time(task, higher, blocking, response) }
+}
+
+pub spec fn meets_deadline_at(ranking: [Task], at: Int) -> Bool {
+  0 <= at < ranking.size and meets_deadline(ranking[at], ranking[..at], blocking_at(ranking, at))
+}
+
+pub spec fn meets_deadlines(ranking: [Task]) -> Bool {
+  every at in 0..ranking.size { meets_deadline_at(ranking, at) }
+}
+
+// What the C module may answer: a bound that satisfies the inequality, or none if no bound does.
+pub spec fn is_right_answer(task: Task, higher: [Task], blocking: Int, answer: Micros?) -> Bool {
+  if answer is some(bound) {
+    is_in_time(task, higher, blocking, bound)
+  } else {
+    not meets_deadline(task, higher, blocking)
+  }
+}
+
+pub spec fn are_right_answers(ranking: [Task], blocking: [Micros], answers: [Micros?]) -> Bool {
+  answers.size == ranking.size and blocking.size == ranking.size and every at in 0..ranking.size {
+    is_right_answer(ranking[at], ranking[..at], blocking[at], answers[at])
+  }
 }
 
 // The response is no longer than any that satisfies the inequality.
-pub spec fn is_within_every_bound(task: Task, higher: [Task], response: Int) -> Bool {
+pub spec fn is_within_every_bound(
+  task: Task,
+  higher: [Task],
+  blocking: Int,
+  response: Int,
+) -> Bool {
   every bound: Micros {
-    if is_in_time(task, higher, bound) { response <= bound }
+    if is_in_time(task, higher, blocking, bound) { response <= bound }
   }
 }

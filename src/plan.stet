@@ -1,15 +1,15 @@
 // Ranks a task set both ways, and decides whether to accept the new ranking.
-import ./audsley { are_rivals, is_among, is_hopeless, is_in_order_of_room, none_can_be_lowest }
+import ./audsley { are_rivals, is_hopeless, is_in_order_of_room, none_can_be_lowest }
 import ./legacy { Legacy, was_always_right }
 import ./margin { Margin, is_largest, is_scaled, is_unbeaten, unscaled }
-import ./model { Task, meets_deadlines }
+import ./model { Task, longest_hold, meets_deadlines }
 import ./timing { Fault, Timing }
 
 pub type Plan { pub readonly by_period: Assessment, pub readonly proposal: Proposal }
   // Both halves are about the same tasks.
   claim match @proposal {
     :ranked(new) => is_permutation(new.timing.ranking, @by_period.timing.ranking)
-    :stuck(rivals, closest) => are_rivals(rivals.ranking, @by_period.timing.ranking)
+    :stuck(rivals, closest) => are_rivals(rivals.ranking, rivals.below, @by_period.timing.ranking)
       and is_permutation(closest.timing.ranking, @by_period.timing.ranking)
       and is_in_order_of_room(closest.timing.ranking)
   }
@@ -21,8 +21,9 @@ pub type Proposal =
   | stuck(rivals: Timing, closest: Assessment)
 
 pub type Assessment { pub readonly timing: Timing, pub readonly margin: Margin? }
+  claim @timing.below.size == 0
   claim if @margin is some(found) {
-    is_scaled(found.timing.ranking, @timing.ranking, found.scale)
+    is_scaled(found.timing.ranking, @timing.ranking, found.scale) and found.timing.below.size == 0
   }
 
 pub type Verdict = accepted | no_ranking | rejected(Objection)
@@ -48,7 +49,8 @@ pub fn Plan.of(tasks: [Task]) -> Plan {
     by_period: Assessment.of(by_period),
     proposal: match audsley.search(by_period) {
       :ranked(ranking) => :ranked(Assessment.of(ranking))
-      :stuck(rivals) => :stuck(Timing.of(rivals), Assessment.of(audsley.preferred_order(by_period)))
+      :stuck(rivals, placed) =>
+        :stuck(Timing.of(rivals, below: placed), Assessment.of(audsley.preferred_order(by_period)))
     },
   }
 }
@@ -58,8 +60,9 @@ pub spec fn Plan.is_right(self) -> Bool {
     :ranked(new) => new.is_right()
       and meets_deadlines(new.timing.ranking)
       and is_in_order_of_room(new.timing.ranking)
-    :stuck(rivals, closest) =>
-      rivals.is_right() and none_can_be_lowest(rivals.ranking) and closest.is_right()
+    :stuck(rivals, closest) => rivals.is_right()
+      and none_can_be_lowest(rivals.ranking, longest_hold(rivals.ranking, rivals.below))
+      and closest.is_right()
   }
 }
 
@@ -101,8 +104,8 @@ pub fn Plan.verdict(self) -> Verdict {
   claim if result is :no_ranking {
     @proposal is :stuck(rivals, _)
       and rivals.ranking.size > 0
-      and is_among(rivals.ranking, @by_period.timing.ranking)
-      and none_can_be_lowest(rivals.ranking)
+      and is_permutation(rivals.ranking + rivals.below, @by_period.timing.ranking)
+      and none_can_be_lowest(rivals.ranking, longest_hold(rivals.ranking, rivals.below))
       and not rivals.has_overrun()
   }
 
@@ -112,8 +115,8 @@ pub fn Plan.verdict(self) -> Verdict {
       if rivals.fault() is some(fault) { return :rejected(:among_rivals(fault)) }
       if rivals.bounds[rivals.bounds.size - 1] is not none { return :rejected(:contradictory) }
       if closest.objection() is some(objection) { return :rejected(objection) }
-      proof audsley.last_rival_decides(rivals.ranking, @by_period.timing.ranking)
-      proof audsley.stuck_is_hopeless(rivals.ranking, @by_period.timing.ranking)
+      proof audsley.last_rival_decides(rivals.ranking, longest_hold(rivals.ranking, rivals.below))
+      proof audsley.stuck_is_hopeless(rivals.ranking, rivals.below, @by_period.timing.ranking)
       proof margin.order_of_room_is_unbeaten(closest.timing.ranking)
       if closest.margin is some(found) {
         proof margin.less_growth_is_safe(closest.timing.ranking, found.timing.ranking)

@@ -24,8 +24,14 @@ pub data Run {
 // A task's oldest unfinished job. From time 0 on, it's ready once its period has started.
 data Job { period_start: Int, left: Int }
 
-pub spec fn Response.is_reached(self, task: Task, higher: [Task]) -> Bool {
-  @micros > task.deadline or (@is_finished and is_in_time(task, higher, @micros))
+spec fn Response.is_reached(self, task: Task, higher: [Task], blocking: Int) -> Bool {
+  @micros > task.deadline or (@is_finished and is_in_time(task, higher, blocking, @micros))
+}
+
+// It's no longer than the response-time inequality allows, and the worst case is really reached:
+// the task is seen to miss its deadline, or else this response satisfies the inequality.
+pub spec fn Response.is_worst(self, task: Task, higher: [Task], blocking: Int) -> Bool {
+  is_within_every_bound(task, higher, blocking, @micros) and @is_reached(task, higher, blocking)
 }
 
 // Runs until the processor is first idle, since no work carries over from there. If it's never
@@ -63,12 +69,12 @@ fn run_for_top(ranking: [Task], count: Size, blocker: Blocker?, on_slice: fn(Sli
 
   // No job takes longer than the response-time inequality allows.
   claim every at in 0..ranking.size {
-    is_within_every_bound(ranking[at], ranking[..at], result.worst[at].micros)
+    is_within_every_bound(ranking[at], ranking[..at], 0, result.worst[at].micros)
   }
 
   // And the worst case is really reached: each task is seen to miss its deadline, or else its
   // response satisfies the inequality.
-  claim every at in 0..ranking.size { result.worst[at].is_reached(ranking[at], ranking[..at]) }
+  claim every at in 0..ranking.size { result.worst[at].is_reached(ranking[at], ranking[..at], 0) }
 
   horizon = ranking.map(task => task.deadline).max() else return Run { end: 0, worst: [] }
   var jobs = ranking.map(task => Job { period_start: -task.jitter, left: task.execution })
@@ -83,7 +89,7 @@ fn run_for_top(ranking: [Task], count: Size, blocker: Blocker?, on_slice: fn(Sli
     // No job is going to exceed a bound, and none has so far.
     invariant all_on_track(ranking, jobs, now)
     invariant every at in 0..ranking.size {
-      is_within_every_bound(ranking[at], ranking[..at], worst[at].micros)
+      is_within_every_bound(ranking[at], ranking[..at], 0, worst[at].micros)
     }
 
     ready = jobs[..count].find_where(job => job.period_start <= now) else break

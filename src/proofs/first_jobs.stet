@@ -15,7 +15,7 @@ spec fn is_waiting(ranking: [Task], jobs: [Job], now: Int, at: Int) -> Bool {
 
 spec fn all_waiting_or_reached(ranking: [Task], jobs: [Job], worst: [Response], now: Int) -> Bool {
   worst.size == ranking.size and every at in 0..ranking.size {
-    worst[at].is_reached(ranking[at], ranking[..at])
+    worst[at].is_reached(ranking[at], ranking[..at], 0)
       or (worst[at].micros == 0 and is_waiting(ranking, jobs, now, at))
   }
 }
@@ -45,7 +45,7 @@ proof fn all_wait_or_reach(
   require is_step(ranking, earlier, later, position, from, to)
   require all_waiting_or_reached(ranking, earlier, earlier_worst, from), worst.size == ranking.size
   require every at in 0..ranking.size { at == position or worst[at] == earlier_worst[at] }
-  require is_within_every_bound(ranking[position], ranking[..position], worst[position].micros)
+  require is_within_every_bound(ranking[position], ranking[..position], 0, worst[position].micros)
   require if to - from == earlier[position].left
       and to - earlier[position].period_start > earlier_worst[position].micros {
     worst[position].is_finished and worst[position].micros == to - earlier[position].period_start
@@ -56,7 +56,7 @@ proof fn all_wait_or_reach(
   claim all_waiting_or_reached(ranking, later, worst, to)
 
   prove every at in 0..ranking.size {
-    worst[at].is_reached(ranking[at], ranking[..at])
+    worst[at].is_reached(ranking[at], ranking[..at], 0)
       or (worst[at].micros == 0 and is_waiting(ranking, later, to, at))
   } by {
     waits_or_finishes(ranking, earlier, later, position, from, to, at)

@@ -3,12 +3,12 @@ part of margin
 
 proof fn a_miss_stays(ranking: [Task], tried: [Task], at: Int, least: Int) {
   require 0 <= at < ranking.size, is_scaled(tried, ranking, least)
-  claim meets_deadline(tried[at], tried[..at]) or misses_from(ranking, at, least)
+  claim meets_deadline_at(tried, at) or misses_from(ranking, at, least)
 
   prove every scale: Int {
     every grown: List<Task> {
       if scale >= least and is_scaled(grown, ranking, scale) {
-        meets_deadline(tried[at], tried[..at]) or not meets_deadline(grown[at], grown[..at])
+        meets_deadline_at(tried, at) or not meets_deadline_at(grown, at)
       }
     }
   } by {
@@ -18,11 +18,11 @@ proof fn a_miss_stays(ranking: [Task], tried: [Task], at: Int, least: Int) {
 
 proof fn shorter_is_easier(shorter: [Task], longer: [Task], at: Int) {
   require is_no_longer(shorter, longer), 0 <= at < longer.size
-  claim if meets_deadline(longer[at], longer[..at]) { meets_deadline(shorter[at], shorter[..at]) }
+  claim if meets_deadline_at(longer, at) { meets_deadline_at(shorter, at) }
 
   prove every response: model.Micros {
-    if is_in_time(longer[at], longer[..at], response) {
-      is_in_time(shorter[at], shorter[..at], response)
+    if is_in_time(longer[at], longer[..at], blocking_at(longer, at), response) {
+      is_in_time(shorter[at], shorter[..at], blocking_at(shorter, at), response)
     }
   }
 }

@@ -79,7 +79,7 @@ spec fn all_on_track(ranking: [Task], jobs: [Job], now: Int) -> Bool {
   opaque
   every at in 0..ranking.size {
     every bound: Micros {
-      if is_in_time(ranking[at], ranking[..at], bound) {
+      if is_in_time(ranking[at], ranking[..at], 0, bound) {
         is_on_track(ranking, jobs, now, at, bound)
       }
     }
@@ -106,7 +106,7 @@ proof fn all_stay_on_track(
 
   prove every at in 0..ranking.size {
     every bound: Micros {
-      if is_in_time(ranking[at], ranking[..at], bound) {
+      if is_in_time(ranking[at], ranking[..at], 0, bound) {
         is_on_track(ranking, later, to, at, bound)
       }
     }
@@ -133,7 +133,7 @@ proof fn stays_on_track(
   until: Int,
 ) {
   require is_step(ranking, earlier, later, position, from, to)
-  require 0 <= at < ranking.size, is_in_time(ranking[at], ranking[..at], bound)
+  require 0 <= at < ranking.size, is_in_time(ranking[at], ranking[..at], 0, bound)
   require catches_up(ranking, earlier, from, at, bound, until)
   claim is_on_track(ranking, later, to, at, bound)
 
@@ -157,10 +157,15 @@ proof fn stays_on_track(
 proof fn respond_in_time(ranking: [Task], jobs: [Job], now: Int) {
   require are_valid(ranking, jobs, now), all_on_track(ranking, jobs, now)
   claim every at in 0..ranking.size {
-    is_within_every_bound(ranking[at], ranking[..at], now + jobs[at].left - jobs[at].period_start)
+    is_within_every_bound(
+      ranking[at],
+      ranking[..at],
+      0,
+      now + jobs[at].left - jobs[at].period_start,
+    )
   } by {
     prove every bound: Micros {
-      if is_in_time(ranking[at], ranking[..at], bound) {
+      if is_in_time(ranking[at], ranking[..at], 0, bound) {
         now + jobs[at].left - jobs[at].period_start <= bound
       }
     } by {
@@ -177,7 +182,7 @@ proof fn respond_in_time(ranking: [Task], jobs: [Job], now: Int) {
 
 // The window has just one of the task's own jobs, since a deadline is no longer than a period.
 proof fn caught_up_is_on_track(ranking: [Task], jobs: [Job], now: Int, at: Int, bound: Int) {
-  require 0 <= at < ranking.size, is_in_time(ranking[at], ranking[..at], bound)
+  require 0 <= at < ranking.size, is_in_time(ranking[at], ranking[..at], 0, bound)
   require 0 <= now <= u32.max_value(), have_caught_up(ranking, jobs, at + 1, now)
   claim is_on_track(ranking, jobs, now, at, bound)
 

@@ -7,22 +7,27 @@ spec fn load(tasks: [Task]) -> Int {
   tasks.sum(task => whole_processor * task.execution / task.period)
 }
 
-proof fn demand_is_within_every_bound(task: Task, higher: [Task], window: Int) {
-  require window > 0, is_within_every_bound(task, higher, window + task.jitter)
-  claim is_within_every_bound(task, higher, task.execution + workload(higher, window) + task.jitter)
+proof fn demand_is_within_every_bound(task: Task, higher: [Task], blocking: Micros, window: Int) {
+  require window > 0, is_within_every_bound(task, higher, blocking, window + task.jitter)
+  claim is_within_every_bound(
+    task,
+    higher,
+    blocking,
+    task.execution + blocking + workload(higher, window) + task.jitter,
+  )
 
   prove every bound: Micros {
-    if is_in_time(task, higher, bound) {
-      task.execution + workload(higher, window) + task.jitter <= bound
+    if is_in_time(task, higher, blocking, bound) {
+      task.execution + blocking + workload(higher, window) + task.jitter <= bound
     }
   }
 }
 
-proof fn overload_is_a_miss(task: Task, higher: [Task]) {
+proof fn overload_is_a_miss(task: Task, higher: [Task], blocking: Micros) {
   claim every bound: Micros {
-    if is_in_time(task, higher, bound) {
+    if is_in_time(task, higher, blocking, bound) {
       max(whole_processor - load(higher), 0) * (task.deadline - task.jitter)
-        >= whole_processor * task.execution
+        >= whole_processor * (task.execution + blocking)
     }
   } by {
     work_is_at_least_the_load(higher, bound - task.jitter)
