@@ -1,6 +1,6 @@
 import ./audsley
 import ./plain
-import ./samples { holding, longest, small_set, task }
+import ./samples { holding, locked_set, longest, small_set, task }
 
 fn summary(ranking: [Task]) -> (Int, Text)? {
   find(ranking).map(margin => (margin.scale, margin.bottleneck))
@@ -37,7 +37,7 @@ fn plain_bounds(ranking: [Task], thousandths: Int) -> List<Int?> {
 }
 
 test "the plain processor passes up to the margin, and misses a step beyond" (seed: u32) {
-  ranking = small_set(seed)
+  ranking = each(small_set(seed), locked_set(seed))
   margin = find(ranking) else {
     expect plain_bounds(ranking, 1).has(none)
     return
@@ -50,7 +50,8 @@ test "the plain processor passes up to the margin, and misses a step beyond" (se
 }
 
 test "no ranking has a larger margin than the new one" (seed: u32) {
-  :ranked(ranking) = audsley.search(small_set(seed).first_items(4)) else return
+  tasks = each(small_set(seed), locked_set(seed))
+  :ranked(ranking) = audsley.search(tasks.first_items(4)) else return
   best = find(ranking) else panic("a ranking that passes has a margin")
   expect plain.every_ranking(ranking).all(other => plain_bounds(other, best.scale + 1).has(none))
 }

@@ -1,8 +1,11 @@
-import ./plain
-import ./samples { full_set, large_set, late_input, longest, small_set, task }
+import random
+import ./plain { Section }
+import ./samples {
+  full_set, holding, large_set, late_input, locked_set, longest, small_set, task, with_locks,
+}
 
 test "a set is accepted if the old ranking passes, or any other does" (seed: u32) {
-  tasks = small_set(seed)
+  tasks = each(small_set(seed), locked_set(seed))
   verdict = Plan.of(tasks).verdict()
   if plain.passes(tasks.sorted_by(task => task.period)) { expect verdict == :accepted }
   expect verdict
@@ -18,7 +21,7 @@ test "the generated sets have plenty that pass, that are rescued and that are ho
 }
 
 test "a large set is accepted if the old ranking passes, and is never rejected" (seed: u32) {
-  plan = Plan.of(each(large_set(seed), full_set(seed)))
+  plan = Plan.of(each(large_set(seed), full_set(seed), with_locks(large_set(seed), seed)))
   expect plan.verdict() is not :rejected(_)
   if plan.by_period.timing.passes() { expect plan.verdict() == :accepted }
 }
@@ -137,11 +140,13 @@ test "nor is it believed if the C module repeats its wrong miss" {
 }
 
 test "the tasks that are blamed clash, and the others can all go below them" (seed: u32) {
-  tasks = small_set(seed)
+  tasks = each(small_set(seed), locked_set(seed))
   :stuck(timing, _) = Plan.of(tasks).proposal else return
   rivals = timing.ranking
-  expect plain.every_ranking(rivals).all(order => plain.bounds(order)[order.size - 1] is none)
-  expect plain.every_ranking(tasks.filter(row => not rivals.has(row)))
+  others = tasks.filter(row => not rivals.has(row))
+  expect plain.every_ranking(rivals)
+    .all(order => plain.bounds(order + others)[order.size - 1] is none)
+  expect plain.every_ranking(others)
     .any(below => { not plain.bounds(rivals + below)[rivals.size..].has(none) })
 }
 
@@ -154,7 +159,7 @@ test "the closest ranking has every task in order of room, and ties keep the old
 }
 
 test "no ranking has a larger margin than the closest" (seed: u32) {
-  tasks = small_set(seed)
+  tasks = each(small_set(seed), locked_set(seed))
   :stuck(_, closest) = Plan.of(tasks).proposal else return
   beyond = (closest.margin?.scale else 0) + 1
   expect not plain.every_ranking(plain.grown(tasks, beyond)).any(plain.passes)
@@ -163,7 +168,13 @@ test "no ranking has a larger margin than the closest" (seed: u32) {
 test "a set that's cut by the closest ranking's margin is accepted in that ranking" (seed: u32) {
   full = full_set(seed)
   overfull = full + [task("extra", full[full.size - 1].period, 1)]
-  tasks = each(small_set(seed), large_set(seed), overfull)
+  tasks = each(
+    small_set(seed),
+    large_set(seed),
+    overfull,
+    locked_set(seed),
+    with_locks(large_set(seed), seed),
+  )
   :stuck(_, closest) = Plan.of(tasks).proposal else return
   found = closest.margin else return
   again = Plan.of(plain.grown(tasks, found.scale))
@@ -217,4 +228,67 @@ test "an overrun at the closest ranking's margin rejects the result" {
   }
 
   expect plan.verdict() == :rejected(:at_margin(:overrun("a", 9, 10)))
+}
+
+test "the sets with locks have plenty that pass while blocked, and that only blocking fails" {
+  verdicts = List.filled_by(1000, seed => {
+    (free, locked) = (Plan.of(small_set(u32(seed))), Plan.of(locked_set(u32(seed))))
+    (free.verdict(), locked.verdict(), locked.by_period.timing.blockers[0] is not none)
+  })
+
+  expect verdicts.count(found => found == (:accepted, :accepted, true)) > 50
+  expect verdicts.count(found => found == (:accepted, :no_ranking, true)) > 10
+}
+
+// Scatters a job's holds, so that any two are nested or apart. Some are cut short or skipped, and
+// a lock may be taken twice.
+fn scattered(row: Task, edit rng: random.Rng) -> List<Section> {
+  var sections = List<Section>()
+  for hold in row.holds + row.holds {
+    micros = if rng.below(4) == 0 { 1 + rng.below(hold.micros) } else { hold.micros }
+    from = rng.below(row.execution - micros + 1)
+    to = from + micros
+    if not sections.any(
+      other => other.from < from < other.to < to or from < other.from < to < other.to
+    ) {
+      sections.push(Section { lock: hold.lock, from, to })
+    }
+  }
+
+  sections
+}
+
+test "an accepted ranking never misses, wherever the locks are taken" (seed: u32, chance: u32) {
+  plan = Plan.of(locked_set(seed))
+  :ranked(new) = plan.proposal else return
+  expect plan.verdict() == :accepted
+  scale = each(1000, new.margin?.scale else panic("a ranking that passes has a margin"))
+  ranking = plain.grown(new.timing.ranking, scale)
+
+  var starts = random.new(chance), delays = random.new(~chance), places = random.new(chance ^ seed)
+  run = plain.run(
+    ranking,
+    600,
+    row => starts.below(row.period),
+    (row, _) => [0, Int(row.jitter), delays.below(row.jitter + 1)][delays.below(3)],
+    (position, _) => scattered(ranking[position], edit places),
+  )
+
+  for position, bound in Timing.of(ranking).bounds {
+    responses = run.responses[position]
+    expect responses.size >= 600 / ranking[position].period - 2
+    expect bound is some(limit)
+      and responses.all(response => response <= limit <= ranking[position].deadline)
+  }
+}
+
+test "a blocked task's overrun rejects the result, as given or at the margin" {
+  tasks = [holding(task("a", 10, 2), [("bus", 1)]), holding(task("b", 40, 6), [("bus", 3)])]
+  Legacy.response_times.answer_next([4, 8])
+  expect Plan.of(tasks).verdict() == :rejected(:as_given(:overrun("a", 4, 5)))
+
+  var plan = Plan.of(tasks)
+  Legacy.response_times.answer_next([4, 20])
+  if edit plan.by_period.margin is some(found) { found.timing = Timing.of(found.timing.ranking) }
+  expect plan.verdict() == :rejected(:at_margin(:overrun("a", 4, 10)))
 }
