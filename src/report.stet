@@ -1,7 +1,8 @@
 // Words a plan for the engineer who reads it.
 import unicode
+import ./locks { Blocker }
 import ./margin { unscaled }
-import ./model { PositiveMicros }
+import ./model { PositiveMicros, Task }
 import ./plan { Assessment, Plan, Verdict }
 import ./timeline
 import ./timing { Fault, Timing }
@@ -34,8 +35,23 @@ fn section(assessment: Assessment, span: PositiveMicros?) -> Text {
   }
 
   timing = assessment.timing
-  chart = timeline.draw(timing.ranking, span else timing.simulated.end)
-  "{ranking_table(timing)}Margin: {room}\n{chart}"
+  chart = timeline.draw(timing.ranking, span else timing.simulated.end, tightest_blocker(timing))
+  "{ranking_table(timing)}{ceilings_line(timing.ranking)}Margin: {room}\n{chart}"
+}
+
+// The blocker of the task whose simulated response leaves it the least time, or the highest such.
+fn tightest_blocker(timing: Timing) -> Blocker? {
+  spare = List.filled_by(
+    timing.ranking.size,
+    at => timing.ranking[at].deadline - timing.simulated.worst[at].micros,
+  )
+  timing.blockers[try spare.find_min_by(micros => micros)]
+}
+
+fn ceilings_line(ranking: [Task]) -> Text {
+  ceilings = locks.ceilings(ranking).map((lock, position) => (position, "{lock}")).sorted()
+  if ceilings.is_empty() { return "" }
+  "Ceilings: {ceilings.map(((position, lock)) => "{lock} {position + 1}").join(", ")}\n"
 }
 
 fn growth(scale: Int) -> Text {
@@ -63,7 +79,26 @@ fn ranking_table(timing: Timing) -> Text {
     ])
   }
 
-  unicode.format_table(rows, [:right, :left, :right, :right, :right, :right, :right, :right])
+  if timing.ranking.any(task => not task.holds.is_empty()) {
+    rows[0].append(["blocking", "blocker"])
+    for at, blocker in timing.blockers {
+      who = blocker.map(held => "{timing.ranking[held.holder].name} ({held.lock})") else "-"
+      rows[at + 1].append(["{locks.wait_for(blocker)}", who])
+    }
+  }
+
+  unicode.format_table(rows, [
+    :right,
+    :left,
+    :right,
+    :right,
+    :right,
+    :right,
+    :right,
+    :right,
+    :right,
+    :left,
+  ])
 }
 
 fn conclusion(verdict: Verdict) -> Text {

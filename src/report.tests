@@ -1,7 +1,7 @@
 import ./legacy { Legacy }
 import ./model { Task }
 import ./plain
-import ./samples { large_set, late_input, small_set, task }
+import ./samples { holding, large_set, late_input, locked_set, small_set, task }
 
 test conclusion {
   :accepted                                     => "ACCEPTED: the new ranking meets every deadline, and the simulation agrees."
@@ -42,18 +42,24 @@ fn check_section(text: Str, tasks: [Task]) -> List<Task> {
   )
   expect ranking.sorted_by(row => row.name[..]) == tasks
 
+  has_locks = tasks.any(row => not row.holds.is_empty())
   for at, bound in plain.bounds(ranking) {
     row = ranking[at]
     times = "{row.period} {row.execution} {row.jitter} {row.deadline}"
     responses = if bound is some(micros) { "{micros} {micros}" } else { "MISS {rows[at][7]}" }
-    expect rows[at].join(" ") == "{at + 1} {row.name} {times} {responses}"
+    blocker = plain.blocker(ranking, at)
+      .map(((holder, hold)) => " {hold.micros} {ranking[holder].name} ({hold.lock})")
+    blocking = if has_locks { blocker else " 0 -" } else { "" }
+    expect rows[at].join(" ") == "{at + 1} {row.name} {times} {responses}{blocking}"
   }
 
-  percent = lines[tasks.size].words().get(1) else panic("the margin follows the table")
+  expect lines[tasks.size].starts_with("Ceilings: ") == has_locks
+  margin_line = lines[if has_locks { tasks.size + 1 } else { tasks.size }]
+  percent = margin_line.words().get(1) else panic("the margin follows the table")
   tenths = percent.replace(".", "").trim_suffix("%").to_int()
   if tenths is some(growth) {
     expect plain.passes(plain.grown(ranking, 1000 + growth))
-    bottleneck = ranking.find_where(row => lines[tasks.size].ends_with(" limited by {row.name}"))
+    bottleneck = ranking.find_where(row => margin_line.ends_with(" limited by {row.name}"))
       else panic("it's a task")
     expect plain.bounds(plain.grown(ranking, 1000 + growth + 1))[bottleneck] is none
   } else {
@@ -64,7 +70,7 @@ fn check_section(text: Str, tasks: [Task]) -> List<Task> {
 }
 
 test "what's printed holds on the plain processor" (seed: u32) {
-  tasks = small_set(seed)
+  tasks = each(small_set(seed), locked_set(seed))
   parts = report_on(tasks).split_text("\n\n").list()
   expect check_section(parts[0], tasks) == tasks.sorted_by(row => row.period)
   if plain.every_ranking(tasks).any(plain.passes) {
@@ -128,4 +134,38 @@ test "a report that's rejected for its closest ranking is whole too" {
   expect rejected[..13] == hopeless[..13]
   expect rejected[14..rejected.size - 1] == hopeless[14..hopeless.size - 1]
   expect rejected[rejected.size - 1].starts_with("REJECTED: a took at least 1001 ")
+}
+
+test "ceilings are listed from the highest, and then by name in ASCII order" {
+  all_locks: List<(Str, PositiveMicros)> = [
+    ("z", 1),
+    ("a", 1),
+    ("_", 1),
+    ("B", 1),
+    ("9", 1),
+    ("10", 1),
+  ]
+  tasks = [
+    holding(task("first", 10, 1), [("z", 1)]),
+    holding(task("second", 20, 1), all_locks),
+    holding(task("third", 30, 1), all_locks),
+  ]
+  expect report_on(tasks).count("\nCeilings: z 1, 10 2, 9 2, B 2, _ 2, a 2\nMargin: ") == 2
+}
+
+// The first timeline's heading. The tasks' simulated responses are 3, 6 and 7.
+fn heading_with(deadlines: [PositiveMicros; 3]) -> Text {
+  report = report_on([
+    holding(task("a", 20, 1, deadline: deadlines[0]), [("x", 1)]),
+    holding(task("b", 20, 2, deadline: deadlines[1]), [("x", 2), ("y", 1)]),
+    holding(task("c", 20, 4, deadline: deadlines[2]), [("y", 3)]),
+  ])
+  report.lines()[7].trim_prefix("Timeline: 1 us per column, simulated until 7")
+}
+
+test "the timeline is of the task with the least time to spare, or the highest of those" {
+  expect heading_with([8, 11, 12]) == ", with b holding x"
+  expect heading_with([9, 11, 12]) == ", with c holding y"
+  expect heading_with([9, 12, 12]) == ""
+  expect heading_with([2, 4, 7]) == ", with c holding y"
 }

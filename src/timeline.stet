@@ -1,5 +1,6 @@
 // Draws a ranking's simulation as text, with a row for each task.
 import unicode
+import ./locks { Blocker }
 import ./model { PositiveMicros, Task }
 import ./simulation { Slice }
 
@@ -12,13 +13,17 @@ pub const legend = "# running   + running part of the time   ! running past its 
 data Cell { busy: Int = 0, is_late: Bool = false }
 
 // Draws at least the first `span` microseconds. The rows stop early if the simulation does.
-pub fn draw(ranking: [Task], span: PositiveMicros) -> Text {
+pub fn draw(ranking: [Task], span: PositiveMicros, blocker: Blocker? = none) -> Text {
   step = column_micros(span)
   columns = span.ceil_div(step)
 
   // A run can have billions of slices, so it's played again here instead of being kept.
   var cells = ranking.map(_ => List.filled(columns, Cell {}))
-  run = simulation.run(ranking, none, slice => add_slice(edit cells[slice.position], slice, step))
+  run = simulation.run(
+    ranking,
+    blocker,
+    slice => add_slice(edit cells[slice.position], slice, step),
+  )
   shown = min(columns, run.end.ceil_div(step))
 
   var rows: List<List<Text>> = [["", axis(shown, step)]]
@@ -26,7 +31,9 @@ pub fn draw(ranking: [Task], span: PositiveMicros) -> Text {
     rows.push([task.name, cells[at][..shown].map(cell => symbol(cell, step)).join("")])
   }
 
-  "Timeline: {step} us per column, simulated until {run.end}\n{unicode.format_table(rows, [])}"
+  holding = blocker.map(held => ", with {ranking[held.holder].name} holding {held.lock}") else ""
+  "Timeline: {step} us per column, simulated until {run.end}{holding}\n"
+    + unicode.format_table(rows, [])
 }
 
 // The least of 1, 2, 5, 10, 20 and so on that fits the span in, so that the labels are round.

@@ -1,5 +1,6 @@
+import ./locks
 import ./plain
-import ./samples { longest, small_set, task }
+import ./samples { longest, small_set, task, with_locks }
 
 test "a column that's shared is marked in both rows" {
   expect draw([task("a", 1000, 250), task("b", 4000, 1000)], 4000) == """
@@ -65,5 +66,19 @@ test "at any width of column, every mark is the plain processor's" (seed: u32) {
   for at, row in ranking {
     marks = plain_row(row, until_idle.map(position => position == at), step)
     expect chart.lines()[2 + at] == "{row.name}  {marks}"
+  }
+}
+
+test "a run with a blocker has the plain processor's marks too" (seed: u32) {
+  ranking = with_locks(small_set(seed) + [task("bg", 200, 40)], seed)
+  step = each(1, 5)
+  for position, blocker in locks.blockers(ranking) {
+    running = plain.own_run(ranking, position, min(200, step * most_columns)).running
+    until_idle = running[..running.find(none) else running.size]
+    chart = draw(ranking, step * most_columns, blocker)
+    for at, row in ranking {
+      marks = plain_row(row, until_idle.map(ran => ran == at), step)
+      expect chart.lines()[2 + at] == "{row.name}  {marks}"
+    }
   }
 }
