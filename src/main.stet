@@ -14,7 +14,9 @@ import ./task_file
 
 // Assigns priorities that meet every deadline, and compares them with shortest period first.
 data Options {
-  file: cli.FileOrDash,   // CSV with name,period_us,execution_us,deadline_us,jitter_us
+  // CSV with name,period_us,execution_us,deadline_us,jitter_us, and optionally locks. That has each
+  // lock that a task takes and its longest hold in microseconds, as in "can_tx:300 wheel_data:40"
+  file: cli.FileOrDash,
   span: PositiveMicros?,  // draw only the first US microseconds of each timeline
 }
 

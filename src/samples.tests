@@ -87,10 +87,18 @@ pub fn full_set(seed: u32) -> List<Task> {
   higher + [task("last", cycle, cycle - higher.sum(row => cycle / row.period * row.execution))]
 }
 
+// There's only a locks column if some task has a lock.
 pub fn to_csv(tasks: [Task]) -> Text {
-  var text = "name,period_us,execution_us,deadline_us,jitter_us\n"
+  has_locks = tasks.any(row => not row.holds.is_empty())
+  var text =
+    "name,period_us,execution_us,deadline_us,jitter_us{if has_locks { ",locks" } else { "" }}\n"
   for row in tasks {
-    text.add("{row.name},{row.period},{row.execution},{row.deadline},{row.jitter}\n")
+    text.add("{row.name},{row.period},{row.execution},{row.deadline},{row.jitter}")
+    if has_locks {
+      text.add(",{row.holds.map(hold => "{hold.lock}:{hold.micros}").join(" ")}")
+    }
+
+    text.add("\n")
   }
 
   text

@@ -1,11 +1,12 @@
 // Reads a task set from CSV.
 import csv
 import unicode
-import ./model { Micros, Task }
+import ./model { Hold, Micros, PositiveMicros, Task }
 
-// Every column is required and no other is allowed, since a time that was misspelled or isn't in
+// These are required and only `locks` may be added, since a time that was misspelled or isn't in
 // the model would otherwise be left out, and the set could pass without it.
 const columns: List<Text> = ["name", "period_us", "execution_us", "deadline_us", "jitter_us"]
+const locks_column = "locks"
 
 pub type Problem =
   | not_utf8
@@ -16,12 +17,17 @@ pub type Problem =
   | repeated_name(line: Size, name: Text)
   | bad_time(line: Size, column: Text, least: Micros)
   | deadline_after_period(line: Size)
+  | bad_lock_entry(line: Size, entry: Text)
+  | bad_hold(line: Size, lock: Text, execution: PositiveMicros)
+  | repeated_lock(line: Size, lock: Text)
+  | unshared_lock(line: Size, lock: Text)
 
 pub fn Problem.message(self) -> Text {
   match self {
     :not_utf8 => "the file isn't UTF-8"
     :not_csv(error) => "{error}"
-    :wrong_header => "the header must have just these columns: {columns.join(",")}"
+    :wrong_header =>
+      "the header must have just these columns: {columns.join(",")}, and optionally {locks_column}"
     :no_tasks => "the file has no tasks"
     :bad_name(line) => "line {line}: a name can't be blank or have control characters"
     :repeated_name(line, name) => "line {line}: there's already a task named {name}"
@@ -29,6 +35,12 @@ pub fn Problem.message(self) -> Text {
       "line {line}: {column} must be a whole number from {least} to {u32.max_value()}"
     :deadline_after_period(line) =>
       "line {line}: the analysis doesn't cover a deadline that's longer than the period"
+    :bad_lock_entry(line, entry) =>
+      "line {line}: {entry} must look like can_tx:300, with a name of ASCII letters, digits and _"
+    :bad_hold(line, lock, execution) => "line {line}: the hold of {lock} must be a whole number from 1 to the execution time, {execution}"
+    :repeated_lock(line, lock) => "line {line}: the lock {lock} is given twice"
+    :unshared_lock(line, lock) =>
+      "line {line}: no other task uses the lock {lock}, so it may be misspelled"
   }
 }
 
@@ -50,19 +62,25 @@ pub fn parse(bytes: [u8]) -> List<Task> {
   text = bytes.utf8() else fail Problem.not_utf8
   trimmed = csv.repair(text, ',', csv.Leniency { trim_around_quotes: true })
   var reader = open(trimmed) catch e { fail Problem.not_csv(e) }
-  if reader.names.sorted() != columns.sorted() { fail Problem.wrong_header }
+  required = reader.names.filter(name => name != locks_column)
+  if required.sorted() != columns.sorted() { fail Problem.wrong_header }
 
-  var tasks = List<Task>(), names = Set<Text>()
+  var tasks = List<Task>(), names = Set<Text>(), lines_using = Map<Text, List<Size>>()
   while (reader.next() catch e { fail Problem.not_csv(e) }) {
     invariant have_distinct_names(tasks)
       and every task in tasks { names.has(appearance(task.name)) }
 
     task = read_task(reader)
     if not names.add(appearance(task.name)) { fail Problem.repeated_name(reader.line, task.name) }
+    for hold in task.holds { lines_using.get_or_insert(hold.lock, []).push(reader.line) }
     tasks.push(task)
   }
 
   if tasks.is_empty() { fail Problem.no_tasks }
+  for lock, lines in lines_using {
+    if lines is [only] { fail Problem.unshared_lock(only, lock) }
+  }
+
   tasks
 }
 
@@ -83,7 +101,30 @@ fn read_task(row: csv.Reader) -> Task {
   deadline = read_time(row, "deadline_us", least: 1)
   jitter = read_time(row, "jitter_us", least: 0)
   if deadline > period { fail Problem.deadline_after_period(row.line) }
-  Task { name, period, execution, deadline, jitter }
+  Task { name, period, execution, deadline, jitter, holds: read_holds(row, execution) }
+}
+
+fn read_holds(row: csv.Reader, execution: PositiveMicros) -> List<Hold> {
+  entries = row.get(locks_column) else return []
+  var holds = List<Hold>(), locks = Set<Text>()
+  for entry in unicode.words(entries) {
+    (lock, some(digits)) = entry.cut(':') else fail Problem.bad_lock_entry(row.line, entry)
+    if not is_lock_name(lock) { fail Problem.bad_lock_entry(row.line, entry) }
+    micros = parse_hold(digits, execution) else fail Problem.bad_hold(row.line, lock, execution)
+    if not locks.add(lock) { fail Problem.repeated_lock(row.line, lock) }
+    holds.push(Hold { lock, micros })
+  }
+
+  holds
+}
+
+fn is_lock_name(name: Str) -> Bool {
+  not name.is_empty() and name.bytes.all(byte => byte is 'a'..='z' | 'A'..='Z' | '0'..='9' | '_')
+}
+
+fn parse_hold(digits: Str, execution: PositiveMicros) -> PositiveMicros? {
+  micros = try PositiveMicros.of(try digits.parse_digits(10))
+  if micros <= execution { micros } else { none }
 }
 
 // What a reader sees of a name: not its invisible characters, or how its spaces and accents are

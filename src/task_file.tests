@@ -1,9 +1,10 @@
-import ./samples { large_set, longest, small_set, task, to_csv }
+import ./samples { holding, large_set, longest, small_set, task, to_csv, with_locks }
 
 const header = "name,period_us,execution_us,deadline_us,jitter_us\n"
+const locks_header = "name,period_us,execution_us,deadline_us,jitter_us,locks\n"
 
 test "what's written reads back" (seed: u32) {
-  tasks = each(small_set(seed), large_set(seed))
+  tasks = each(small_set(seed), large_set(seed), with_locks(large_set(seed), seed))
   expect parse(to_csv(tasks)) == tasks
 }
 
@@ -99,6 +100,59 @@ test "names that a reader can tell apart are all kept, just as they're written" 
   expect parse_names(names).map(row => row.name) == names
 }
 
+// Line 3 has this cell, and an execution time of 5. Line 2 shares the locks bus and Log_2.
+fn parse_locks(locks: Str) -> List<Task> {
+  parse("{locks_header}a,10,1,10,0,bus:1 Log_2:1\nb,10,5,10,0,{locks}\n")
+}
+
+test "holds keep their order, may each be the whole execution, and have any spaces between" {
+  space = each(" ", "   ", "\t", "\u{a0}")
+  expect parse_locks("{space}Log_2:5{space}bus:05{space}")[1]
+    == holding(task("b", 10, 5), [("Log_2", 5), ("bus", 5)])
+}
+
+test "a locks cell may be empty" {
+  expect parse("{locks_header}a,10,1,10,0,{each("", " ", "\"\"")}") == [task("a", 10, 1)]
+}
+
+test "the locks column doesn't stand in for another, and can't be misspelled or repeated" {
+  expect parse(locks_header.replace(each(",jitter_us", "ocks"), "")) fails :wrong_header
+  expect parse("Locks,{locks_header}") fails :not_csv(_)
+}
+
+test "an entry is a name, a colon and a hold" {
+  entry = each("bus", "3", ":3", "bus=3", "can-tx:3", "bús:3", "\u{200b}bus:3")
+  expect parse_locks("Log_2:1 {entry}") fails :bad_lock_entry(3, found) and found == entry
+  expect parse_locks("bus :3") fails :bad_lock_entry(3, "bus")
+}
+
+test "a hold is a whole number from 1 to the execution time" {
+  bad = each(
+    "",
+    " 3",
+    "0",
+    "6",
+    "-1",
+    "+1",
+    "1.5",
+    "3us",
+    "1:2",
+    "1;Log_2:1",
+    "4294967297",
+    "99999999999999999999",
+  )
+  expect parse_locks("bus:{bad}") fails :bad_hold(3, "bus", 5)
+}
+
+test "a lock can't be in a cell twice, even with the same hold" {
+  expect parse_locks("bus:1 Log_2:1 bus:{each(1, 2)}") fails :repeated_lock(3, "bus")
+}
+
+test "the first lock that only one task uses is named, and letter case tells locks apart" {
+  expect parse_locks("bus:1 Log_2:1 extra:1") fails :unshared_lock(3, "extra")
+  expect parse_locks("BUS:1 Log_2:1") fails :unshared_lock(2, "bus")
+}
+
 expect parse("{header}a,10,1,11,0") fails :deadline_after_period(2)
 expect parse("{header}a,10,1") fails :not_csv(_)
 expect parse(header) fails :no_tasks
@@ -107,14 +161,22 @@ expect parse([0xff]) fails :not_utf8
 test Problem.message {
   :not_utf8                    => "the file isn't UTF-8"
   :no_tasks                    => "the file has no tasks"
-  :wrong_header                => "the header must have just these columns: {header.trim()}"
+  :wrong_header                => "the header must have just these columns: {header.trim()}, and optionally locks"
   :bad_name(2)                 => "line 2: a name can't be blank or have control characters"
   :bad_time(3, "period_us", 1) => "line 3: period_us must be a whole number from 1 to 4294967295"
   :deadline_after_period(4)    => "line 4: the analysis doesn't cover a deadline that's longer than the period"
+  :bad_lock_entry(2, "bus")    => "line 2: bus must look like can_tx:300, with a name of ASCII letters, digits and _"
+  :bad_hold(2, "bus", 5)       => "line 2: the hold of bus must be a whole number from 1 to the execution time, 5"
+  :repeated_lock(2, "bus")     => "line 2: the lock bus is given twice"
+  :unshared_lock(2, "bsu")     => "line 2: no other task uses the lock bsu, so it may be misspelled"
 }
 
 test "a damaged file is read or refused, without a panic" (position: u16, byte: u8?) {
-  var bytes = concat([header, "\"a\",10,1,9,2\nb,20,3,20,0\n"])
+  text = each(
+    "{header}\"a\",10,1,9,2\nb,20,3,20,0\n",
+    "{locks_header}a,10,2,9,2,x:1 y:2\nb,20,3,20,0,y:3 x:1\n",
+  )
+  var bytes = copy text.bytes
   at = Int(position) % bytes.size
   if byte is some(damage) { bytes[at] = damage } else { bytes.truncate(at) }
   _ = parse(bytes) catch problem { expect not problem.message().is_empty() }

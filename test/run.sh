@@ -26,6 +26,7 @@ check 0 'late  ...#' --span 4 late.csv
 test "$(grep -c '^fast  ###\.$' printed)" = 1
 check 2 --span --span 0 late.csv
 check 0 usage --help
+grep -q 'optionally locks' printed
 test "$(grep -c ' of each timeline (1 to 4294967295)$' printed)" = 1
 
 # A report that was lost mustn't look like success.
