@@ -36,7 +36,7 @@ pub spec fn Response.is_worst(self, task: Task, higher: [Task], blocking: Int) -
 
 // Runs until the processor is first idle, since no work carries over from there. If it's never
 // idle, the longest deadline is enough for every first job to have finished or missed.
-pub fn run(ranking: [Task], blocker: Blocker?, on_slice: fn(Slice)) -> Run {
+pub inline fn run(ranking: [Task], blocker: Blocker?, on_slice: fn(Slice)) -> Run {
   run_for_top(ranking, ranking.size, blocker, on_slice)
 }
 
@@ -63,7 +63,8 @@ pub fn run_each(ranking: [Task], blockers: [Blocker?]) -> Run {
 
 // Stops as soon as none of the `count` highest tasks is ready. They've had their longest responses
 // by then, and the rest of the run can be far longer.
-fn run_for_top(ranking: [Task], count: Size, blocker: Blocker?, on_slice: fn(Slice)) -> Run {
+// It's inline so that a run with no blocker pays nothing for locks in its loop.
+inline fn run_for_top(ranking: [Task], count: Size, blocker: Blocker?, on_slice: fn(Slice)) -> Run {
   claim terminates
   claim result.worst.size == count
 
@@ -79,7 +80,6 @@ fn run_for_top(ranking: [Task], count: Size, blocker: Blocker?, on_slice: fn(Sli
   horizon = ranking.map(task => task.deadline).max() else return Run { end: 0, worst: [] }
   var jobs = ranking.map(task => Job { period_start: -task.jitter, left: task.execution })
   var worst = ranking.map(_ => Response { micros: 0, is_finished: false }), now = 0
-  (holder, ceiling) = (blocker?.holder else 0, blocker?.ceiling else 0)
   var hold_left: Int = locks.wait_for(blocker)
   proof all_start_waiting(ranking, jobs, worst)
   while now < horizon {
@@ -92,13 +92,18 @@ fn run_for_top(ranking: [Task], count: Size, blocker: Blocker?, on_slice: fn(Sli
       is_within_every_bound(ranking[at], ranking[..at], 0, worst[at].micros)
     }
 
-    ready = jobs[..count].find_where(job => job.period_start <= now) else break
+    var position = jobs[..count].find_where(job => job.period_start <= now) else break
+    var rank = position, most = jobs[position].left
 
     // With the lock, the holder runs as if it were just above the ceiling.
-    is_holding = hold_left > 0 and ready >= ceiling
-    position = if is_holding { holder } else { ready }
-    var stop = min(now + if is_holding { hold_left } else { jobs[position].left }, horizon)
-    for at, higher in jobs[..if is_holding { ceiling } else { ready }] {
+    if hold_left > 0 and blocker is some(held) and position >= held.ceiling {
+      position = held.holder
+      rank = held.ceiling
+      most = hold_left
+    }
+
+    var stop = min(now + most, horizon)
+    for at, higher in jobs[..rank] {
       invariant now < stop <= min(now + jobs[position].left, horizon)
       invariant every above in 0..at { stop <= jobs[above].period_start }
 
@@ -111,7 +116,7 @@ fn run_for_top(ranking: [Task], count: Size, blocker: Blocker?, on_slice: fn(Sli
     edit job = jobs[position]
     on_slice(Slice { position, from: now, to: stop, due: job.period_start + task.deadline })
     job.left -= stop - now
-    if is_holding { hold_left -= stop - now }
+    if rank != position { hold_left -= stop - now }
     now = stop
     if job.left == 0 {
       worst[position].keep_longer(job.response(now))
