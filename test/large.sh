@@ -70,3 +70,40 @@ grep -q '^Margin: -0.1% ' closest
 grep -q "simulated until $longest\$" closest
 sed 's/^fast,1000,1000,/fast,1000,999,/' starved.csv > cut.csv
 "$PROGRAM" cut.csv > report
+
+# Two hundred tasks, with periods from 1 ms to 1 s, each take some of fifty locks.
+echo $header,locks > many.csv
+awk 'BEGIN {
+  for (i = 0; i < 200; i++) {
+    period = int(1000 * 1000 ^ (i / 199) + 0.5)
+    execution = int(period / 350)
+    locks = ""
+    for (lock = i % 5; lock < 50; lock += 5) {
+      locks = locks " l" lock ":" (1 + (i * lock) % (execution < 300 ? execution : 300))
+    }
+    printf "t%d,%d,%d,%d,%d,%s\n", i, period, execution, period, period / 20 * (i % 3), locks
+  }
+}' >> many.csv
+"$PROGRAM" many.csv > report
+check_ranking 'New ranking' 200
+test "$(grep '^Ceilings: ' report | tr , '\n' | wc -l)" = 100
+
+# The slowest kind: the fast tasks overload the processor, and each slow one has its own blocker, so
+# it needs a run of its own that lasts the whole second.
+echo $header,locks > many.csv
+awk 'BEGIN {
+  for (i = 0; i < 133; i++) printf "fast%d,1000,8,1000,%d,l%d:1\n", i, i, i % 50
+  for (i = 0; i < 67; i++) printf "slow%d,1000000,900,1000000,0,l%d:%d\n", i, i % 50, 600 - i
+}' >> many.csv
+code=0
+"$PROGRAM" many.csv > report || code=$?
+test "$code" = 1
+check_ranking 'Closest ranking' 200
+
+# An execution time and its blocking may add up to more than 32 bits.
+printf '%s\n' $header,locks a,$longest,2,$longest,0,bus:1 \
+  b,$longest,$longest,$longest,0,bus:$longest > wide.csv
+code=0
+"$PROGRAM" wide.csv > report || code=$?
+test "$code" = 1
+grep -q " MISS  *>=4294967297  $longest  b (bus)\$" report
