@@ -5,7 +5,7 @@
 import ./legacy { Legacy, was_always_right }
 import ./locks
 import ./model {
-  Micros, Task, blocking_at, is_in_time, longest_hold, meets_deadline_at, meets_deadline,
+  Micros, Task, blocking_at, is_in_time, is_used, longest_hold, meets_deadline_at, meets_deadline,
   meets_deadlines, workload,
 }
 

@@ -2,7 +2,10 @@
 import ./audsley { is_hopeless, is_in_order_of_room }
 import ./legacy { Legacy, was_always_right }
 import ./locks
-import ./model { Hold, Task, blocking_at, is_in_time, meets_deadline_at, meets_deadlines, workload }
+import ./model {
+  Hold, Task, blocking_at, is_in_time, is_used, longest_hold, meets_deadline_at, meets_deadlines,
+  workload,
+}
 import ./timing { Timing, is_real_miss }
 
 part proofs/margin

@@ -33,8 +33,28 @@ pub spec fn is_used(lock: Str, tasks: [Task]) -> Bool {
 
 // The longest single hold, by a task in `lower`, of a lock that a task in `upper` uses too.
 pub spec fn longest_hold(upper: [Task], lower: [Task]) -> Int {
-  holds = lower.flat_map(task => task.holds).filter(hold => is_used(hold.lock, upper))
-  holds.map(hold => hold.micros).max() else 0
+  opaque
+
+  claim result >= 0
+  claim every task in lower {
+    every hold in task.holds {
+      if is_used(hold.lock, upper) { hold.micros <= result }
+    }
+  }
+
+  claim result == 0 or any task in lower {
+    any hold in task.holds { is_used(hold.lock, upper) and hold.micros == result }
+  }
+
+  longest_of(lower.flat_map(task => task.holds).filter(hold => is_used(hold.lock, upper)))
+}
+
+spec fn longest_of(holds: [Hold]) -> Int {
+  claim result >= 0 and every hold in holds { hold.micros <= result }
+  claim result == 0 or any hold in holds { hold.micros == result }
+
+  last = holds.last() else return 0
+  max(longest_of(holds[..holds.size - 1]), last.micros)
 }
 
 // A lock's ceiling is at or above a task just if that task or a higher one uses it.

@@ -5,7 +5,7 @@
 //
 // In a run with a blocker, the holder's first job has just taken the lock at time 0, and keeps it
 // until it has run for the hold. No other lock is taken.
-import ./locks { Blocker }
+import ./locks { Blocker, can_all_block, wait_for }
 import ./model { Micros, PositiveMicros, Task, is_in_time, is_within_every_bound, workload }
 
 part proofs/simulation, proofs/first_jobs
@@ -43,12 +43,34 @@ pub inline fn run(ranking: [Task], blocker: Blocker?, on_slice: fn(Slice)) -> Ru
 // Takes each task's response from a run with its own blocker. If there are fewer blockers than
 // tasks, the lower tasks only take part as holders.
 pub fn run_each(ranking: [Task], blockers: [Blocker?]) -> Run {
+  proved require blockers.size <= ranking.size and can_all_block(blockers, ranking)
+  claim terminates
+  claim result.worst.size == blockers.size
+  claim every at in 0..blockers.size {
+    result.worst[at].is_worst(ranking[at], ranking[..at], wait_for(blockers[at]))
+  }
+
   // A hold only reorders the work, so this run's end is every run's.
   var outcome = run(ranking[..blockers.size], none, _ => {})
 
   // Neighbors often have the same blocker, and then the run for the lowest does for them all.
   var played: Blocker? = none, responses = List<Response>()
   for at, blocker in reverse blockers {
+    invariant outcome.worst.size == blockers.size
+    invariant every other in 0..blockers.size {
+      outcome.worst[other].is_worst(
+        ranking[other],
+        ranking[..other],
+        if other < at { 0 } else { wait_for(blockers[other]) },
+      )
+    }
+
+    invariant if played is some(held) {
+      at <= responses.size <= ranking.size and every other in held.ceiling..at {
+        responses[other].is_worst(ranking[other], ranking[..other], held.micros)
+      }
+    }
+
     if blocker is none { continue }
     if blocker != played {
       responses = run_for_top(ranking, at + 1, blocker, _ => {}).worst
@@ -65,31 +87,44 @@ pub fn run_each(ranking: [Task], blockers: [Blocker?]) -> Run {
 // by then, and the rest of the run can be far longer.
 // It's inline so that a run with no blocker pays nothing for locks in its loop.
 inline fn run_for_top(ranking: [Task], count: Size, blocker: Blocker?, on_slice: fn(Slice)) -> Run {
+  require count <= ranking.size
+  require if blocker is some(held) {
+    held.holder < ranking.size and held.micros <= ranking[held.holder].execution
+  }
+
   claim terminates
   claim result.worst.size == count
 
-  // No job takes longer than the response-time inequality allows.
-  claim every at in 0..ranking.size {
-    is_within_every_bound(ranking[at], ranking[..at], 0, result.worst[at].micros)
+  // The run is the worst case of each task that the blocker blocks, or with none, of every task.
+  spec watch = Watch {
+    first: blocker?.ceiling else 0,
+    end: min(count, blocker?.holder else count),
+    blocking: wait_for(blocker),
   }
 
-  // And the worst case is really reached: each task is seen to miss its deadline, or else its
-  // response satisfies the inequality.
-  claim every at in 0..ranking.size { result.worst[at].is_reached(ranking[at], ranking[..at], 0) }
+  claim every at in watch.first..watch.end {
+    result.worst[at].is_worst(ranking[at], ranking[..at], watch.blocking)
+  }
 
   horizon = ranking.map(task => task.deadline).max() else return Run { end: 0, worst: [] }
   var jobs = ranking.map(task => Job { period_start: -task.jitter, left: task.execution })
   var worst = ranking.map(_ => Response { micros: 0, is_finished: false }), now = 0
-  var hold_left: Int = locks.wait_for(blocker)
-  proof all_start_waiting(ranking, jobs, worst)
+  var hold_left: Int = wait_for(blocker)
+  proof all_start_waiting(ranking, watch, jobs, worst)
+  proof all_start_on_track(ranking, watch, jobs)
   while now < horizon {
+    invariant 0 <= hold_left <= watch.blocking and are_valid(ranking, jobs, now)
+    invariant if hold_left > 0 and blocker is some(held) {
+      hold_left <= jobs[held.holder].left and jobs[held.holder].period_start <= 0
+    }
+
     // Each task is still on its first job, or has shown its worst case.
-    invariant all_waiting_or_reached(ranking, jobs, worst, now)
+    invariant all_waiting_or_reached(ranking, watch, jobs, hold_left, worst, now)
 
     // No job is going to exceed a bound, and none has so far.
-    invariant all_on_track(ranking, jobs, now)
-    invariant every at in 0..ranking.size {
-      is_within_every_bound(ranking[at], ranking[..at], 0, worst[at].micros)
+    invariant all_on_track(ranking, watch, jobs, hold_left, now)
+    invariant every at in watch.first..watch.end {
+      is_within_every_bound(ranking[at], ranking[..at], watch.blocking, worst[at].micros)
     }
 
     var position = jobs[..count].find_where(job => job.period_start <= now) else break
@@ -104,14 +139,14 @@ inline fn run_for_top(ranking: [Task], count: Size, blocker: Blocker?, on_slice:
 
     var stop = min(now + most, horizon)
     for at, higher in jobs[..rank] {
-      invariant now < stop <= min(now + jobs[position].left, horizon)
+      invariant now < stop <= min(now + most, horizon)
       invariant every above in 0..at { stop <= jobs[above].period_start }
 
       stop = min(stop, higher.period_start)
     }
 
-    spec (earlier, earlier_worst, from) = (jobs, worst, now)
-    proof respond_in_time(ranking, jobs, now)
+    spec (earlier, earlier_hold, earlier_worst, from) = (jobs, hold_left, worst, now)
+    proof respond_in_time(ranking, watch, jobs, hold_left, now)
     task = ranking[position]
     edit job = jobs[position]
     on_slice(Slice { position, from: now, to: stop, due: job.period_start + task.deadline })
@@ -123,11 +158,21 @@ inline fn run_for_top(ranking: [Task], count: Size, blocker: Blocker?, on_slice:
       job = Job { period_start: job.period_start + task.period, left: task.execution }
     }
 
-    proof all_stay_on_track(ranking, earlier, jobs, position, from, now)
-    proof all_wait_or_reach(ranking, earlier, jobs, earlier_worst, worst, position, from, now)
+    spec step = Step {
+      earlier,
+      later: jobs,
+      earlier_hold,
+      later_hold: hold_left,
+      position,
+      from,
+      to: now,
+    }
+
+    proof all_stay_on_track(ranking, watch, step)
+    proof all_wait_or_reach(ranking, watch, step, earlier_worst, worst)
   }
 
-  proof respond_in_time(ranking, jobs, now)
+  proof respond_in_time(ranking, watch, jobs, hold_left, now)
   for position, job in jobs { worst[position].keep_longer(job.response(now)) }
 
   worst.truncate(count)

@@ -24,6 +24,8 @@ pub type Timing {
   where blockers.size == ranking.size
     and bounds.size == ranking.size
     and simulated.worst.size == ranking.size
+  // Each blocker is a real hold that can block its task, and no other can block it for longer.
+  claim locks.can_all_block(@blockers, @ranking + @below)
   claim every at in 0..@ranking.size {
     locks.wait_for(@blockers[at]) == blocking_at(@ranking + @below, at)
   }

@@ -1,42 +1,139 @@
 // Why a stuck search means that no ranking passes. In any ranking, one of the stuck tasks is the
-// lowest of them. It has all the others above it, and more tasks above it can only add work.
+// lowest of them. It has all the others above it, and more tasks above it can only add work. Their
+// blocker is either below it and still blocks it, or above it and runs for at least as long.
 part of audsley
 
 pub proof fn stuck_is_hopeless(stuck: [Task], below: [Task], tasks: [Task]) {
-  require stuck.size > 0, is_among(stuck, tasks)
+  require stuck.size > 0, is_permutation(stuck + below, tasks)
   claim if none_can_be_lowest(stuck, longest_hold(stuck, below)) { is_hopeless(tasks) }
 
   if none_can_be_lowest(stuck, longest_hold(stuck, below)) {
     prove every ranking: List<Task> {
       if is_permutation(ranking, tasks) { not meets_deadlines(ranking) }
     } by {
-      a_stuck_task_misses(stuck, ranking)
+      prove ranking[..ranking.size] == ranking
+      a_stuck_task_misses(stuck, below, ranking, ranking.size)
     }
   }
 }
 
-proof fn a_stuck_task_misses(stuck: [Task], ranking: [Task]) {
-  require stuck.size > 0, none_can_be_lowest(stuck, 0), is_among(stuck, ranking)
-  decreases ranking.size
+// The stuck tasks are among the `count` highest.
+proof fn a_stuck_task_misses(stuck: [Task], below: [Task], ranking: [Task], count: Int) {
+  require stuck.size > 0, none_can_be_lowest(stuck, longest_hold(stuck, below))
+  require is_permutation(stuck + below, ranking)
+  require 0 <= count <= ranking.size, is_among(stuck, ranking[..count])
+  decreases count
   claim not meets_deadlines(ranking)
 
-  lowest = ranking[ranking.size - 1]
-  higher = ranking[..ranking.size - 1]
+  prove ranking[..count].count_of(stuck[0]) > 0
+
+  lowest = ranking[count - 1]
+  prove ranking[..count] == ranking[..count - 1] + [lowest]
   if stuck.find(lowest) is some(at) {
-    fewer_above_is_easier(lowest, stuck.without(at), higher)
+    prove every response: Micros {
+      not is_in_time(lowest, ranking[..count - 1], blocking_at(ranking, count - 1), response)
+    } by {
+      if response > lowest.jitter {
+        delay_grows(
+          stuck,
+          below,
+          at,
+          ranking[..count - 1],
+          ranking[count..],
+          response - lowest.jitter,
+        )
+        prove not is_in_time(stuck[at], stuck.without(at), longest_hold(stuck, below), response)
+      }
+    }
+
+    prove not meets_deadline_at(ranking, count - 1)
   } else {
-    a_stuck_task_misses(stuck, higher)
+    a_stuck_task_misses(stuck, below, ranking, count - 1)
   }
 }
 
-proof fn fewer_above_is_easier(task: Task, few: [Task], many: [Task]) {
-  require is_among(few, many)
-  claim if meets_deadline(task, many, 0) { meets_deadline(task, few, 0) }
+// The stuck task at `at` is ranked between `higher` and `lower`, with the other stuck tasks above
+// it.
+proof fn delay_grows(
+  stuck: [Task],
+  below: [Task],
+  at: Int,
+  higher: [Task],
+  lower: [Task],
+  window: Int,
+) {
+  require 0 <= at < stuck.size, window > 0, is_among(stuck.without(at), higher)
+  require is_permutation(stuck + below, higher + [stuck[at]] + lower)
+  claim longest_hold(stuck, below) + workload(stuck.without(at), window)
+    <= longest_hold(higher + [stuck[at]], lower) + workload(higher, window)
 
-  prove every response: model.Micros {
-    if is_in_time(task, many, 0, response) { is_in_time(task, few, 0, response) }
+  workload_grows(stuck.without(at), higher, window)
+  prove every holder in below {
+    every hold in holder.holds {
+      if is_used(hold.lock, stuck) {
+        hold.micros + workload(stuck.without(at), window)
+          <= longest_hold(higher + [stuck[at]], lower) + workload(higher, window)
+      }
+    }
   } by {
-    workload_grows(few, many, response - task.jitter)
+    if lower.has(holder) {
+      use_spreads(hold.lock, stuck, higher + [stuck[at]])
+    } else {
+      prove below.count_of(holder) > 0 and lower.count_of(holder) == 0
+      prove (stuck + below).count_of(holder) == (higher + [stuck[at]] + lower).count_of(holder)
+      prove stuck.without(at).count_of(holder) < higher.count_of(holder)
+      workload_grows(stuck.without(at) + [holder], higher, window)
+      prove (window + holder.jitter).ceil_div(holder.period) * holder.execution >= holder.execution
+    }
+  }
+}
+
+proof fn use_spreads(lock: Str, few: [Task], many: [Task]) {
+  require is_among(few, many)
+  claim if is_used(lock, few) { is_used(lock, many) }
+
+  prove every task in few { many.has(task) } by { prove few.count_of(task) > 0 }
+}
+
+// The order of the higher tasks makes no difference to a task's blocking or to its response.
+proof fn order_above_is_ignored(one: [Task], other: [Task], lower: [Task], at: Int) {
+  require is_permutation(one, other), 0 <= at < lower.size
+  claim if meets_deadline_at(one + lower, one.size + at) {
+    meets_deadline_at(other + lower, one.size + at)
+  }
+
+  prove (one + lower)[..one.size + at] == one + lower[..at]
+  prove (other + lower)[..one.size + at] == other + lower[..at]
+  prove blocking_at(one + lower, one.size + at)
+    == longest_hold(one + lower[..at + 1], lower[at + 1..])
+  prove blocking_at(other + lower, one.size + at)
+    == longest_hold(other + lower[..at + 1], lower[at + 1..])
+
+  blocking_grows(other + lower[..at + 1], one + lower[..at + 1], lower[at + 1..])
+  prove every response: Micros {
+    if is_in_time(lower[at], one + lower[..at], blocking_at(one + lower, one.size + at), response) {
+      is_in_time(
+        lower[at],
+        other + lower[..at],
+        blocking_at(other + lower, one.size + at),
+        response,
+      )
+    }
+  } by {
+    workload_grows(other + lower[..at], one + lower[..at], response - lower[at].jitter)
+  }
+}
+
+proof fn blocking_grows(few: [Task], many: [Task], lower: [Task]) {
+  require is_among(few, many)
+  claim longest_hold(few, lower) <= longest_hold(many, lower)
+
+  prove every task in lower {
+    every hold in task.holds {
+      if is_used(hold.lock, few) { is_used(hold.lock, many) }
+    }
+  } by {
+    use_spreads(hold.lock, few, many)
   }
 }
 
@@ -113,17 +210,19 @@ proof fn placing_keeps_the_fit(unplaced: [Task], placed: [Task], lowest: Int) {
     fit_below([unplaced[lowest]] + placed, unplaced.without(lowest))
   }
 
-  longer = [unplaced[lowest]] + placed
-  prove every at in 1..longer.size {
-    if fit_below(placed, unplaced) {
-      meets_deadline_at(unplaced.without(lowest) + longer, unplaced.size - 1 + at)
-    }
+  higher = unplaced.without(lowest)
+  reordered = higher + [unplaced[lowest]]
+  ranking = higher + ([unplaced[lowest]] + placed)
+  prove ranking == reordered + placed
+  prove every at in unplaced.size..ranking.size {
+    if fit_below(placed, unplaced) { meets_deadline_at(ranking, at) }
   } by {
-    prove longer[..at] == [unplaced[lowest]] + placed[..at - 1]
-    fewer_above_is_easier(
-      placed[at - 1],
-      unplaced.without(lowest) + longer[..at],
-      unplaced + placed[..at - 1],
-    )
+    order_above_is_ignored(unplaced, reordered, placed, at - unplaced.size)
   }
+
+  blocking_grows(reordered, unplaced, placed)
+  blocking_grows(unplaced, reordered, placed)
+  prove ranking[..higher.size] == higher and ranking[..higher.size + 1] == reordered
+  prove ranking[higher.size + 1..] == placed
+  prove blocking_at(ranking, higher.size) == longest_hold(unplaced, placed)
 }

@@ -1,4 +1,5 @@
-// Why bisection finds the largest margin: a longer execution time never turns a miss into a pass.
+// Why bisection finds the largest margin: a longer execution time or hold never turns a miss into a
+// pass.
 part of margin
 
 proof fn a_miss_stays(ranking: [Task], tried: [Task], at: Int, least: Int) {
@@ -20,10 +21,26 @@ proof fn shorter_is_easier(shorter: [Task], longer: [Task], at: Int) {
   require is_no_longer(shorter, longer), 0 <= at < longer.size
   claim if meets_deadline_at(longer, at) { meets_deadline_at(shorter, at) }
 
+  shorter_blocks_less(shorter, longer, at)
   prove every response: model.Micros {
     if is_in_time(longer[at], longer[..at], blocking_at(longer, at), response) {
       is_in_time(shorter[at], shorter[..at], blocking_at(shorter, at), response)
     }
+  }
+}
+
+proof fn shorter_blocks_less(shorter: [Task], longer: [Task], at: Int) {
+  require is_no_longer(shorter, longer), 0 <= at < longer.size
+  claim blocking_at(shorter, at) <= blocking_at(longer, at)
+
+  prove every holder in at + 1..longer.size {
+    every entry, hold in shorter[holder].holds {
+      if is_used(hold.lock, shorter[..at + 1]) { hold.micros <= blocking_at(longer, at) }
+    }
+  } by {
+    prove is_used(hold.lock, longer[..at + 1])
+    prove longer[at + 1..][holder - at - 1] == longer[holder]
+    prove longer[holder].holds[entry].micros <= longest_hold(longer[..at + 1], longer[at + 1..])
   }
 }
 
@@ -57,5 +74,12 @@ pub proof fn margin_holds_for_the_set(tasks: [Task], ranking: [Task], found: Mar
 // A time that wouldn't fit is left alone, which never happens where `is_scaled` holds.
 spec fn at_scale(task: Task, scale: Int) -> Task {
   execution = (task.execution * scale).ceil_div(1000)
-  if 1 <= execution <= 0xffff_ffff { Task { ..task, execution } } else { task }
+  if not (1 <= execution <= 0xffff_ffff) { return task }
+  holds = task.holds.map(hold => hold_at_scale(hold, scale))
+  if holds.all(hold => hold.micros <= execution) { Task { ..task, execution, holds } } else { task }
+}
+
+spec fn hold_at_scale(hold: Hold, scale: Int) -> Hold {
+  micros = (hold.micros * scale).ceil_div(1000)
+  if 1 <= micros <= 0xffff_ffff { Hold { ..hold, micros } } else { hold }
 }
