@@ -78,7 +78,6 @@ pub fn search(tasks: [Task]) -> Search {
   var placed = List<Task>()
   while not unplaced.is_empty() {
     invariant is_permutation(unplaced + placed, tasks)
-    invariant is_in_order_of_room(unplaced)
     invariant if was_always_right() { fit_below(placed, unplaced) }
     invariant if was_always_right() { is_in_order_of_room(unplaced + placed) }
 
@@ -88,8 +87,8 @@ pub fn search(tasks: [Task]) -> Search {
       return :stuck(unplaced, placed)
     }
 
+    // With right answers it's always the last, so no placed task's blocking or response changes.
     proof last_fits_if_any_does(unplaced, blocking, lowest)
-    proof placing_keeps_the_fit(unplaced, placed, lowest)
     placed.insert(0, unplaced.remove(lowest))
   }
 

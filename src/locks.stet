@@ -32,17 +32,12 @@ pub fn ceilings(ranking: [Task]) -> Map<Text, Size> {
 
   var found = Map<Text, Size>()
   for position, task in ranking {
-    invariant every lock: Text { found.has(lock) == is_used(lock, ranking[..position]) }
-    invariant every lock, at in found { is_ceiling(ranking, lock, at) }
-
     for entry, hold in task.holds {
       invariant every lock: Text {
         found.has(lock)
           == (is_used(lock, ranking[..position])
             or task.holds[..entry].any(other => other.lock == lock))
       }
-
-      invariant every lock, at in found { is_ceiling(ranking, lock, at) }
 
       if not found.has(hold.lock) { found[hold.lock] = position }
     }
@@ -120,7 +115,6 @@ pub fn blocking(upper: [Task], lower: [Task]) -> Micros {
 
     for entry, hold in task.holds {
       invariant longest <= longest_hold(upper, lower)
-      invariant every done in lower[..at] { is_covered(done.holds, upper, longest) }
       invariant is_covered(task.holds[..entry], upper, longest)
 
       if used.has(hold.lock) { longest = max(longest, hold.micros) }

@@ -56,13 +56,10 @@ pub fn run_each(ranking: [Task], blockers: [Blocker?]) -> Run {
   // Neighbors often have the same blocker, and then the run for the lowest does for them all.
   var played: Blocker? = none, responses = List<Response>()
   for at, blocker in reverse blockers {
-    invariant outcome.worst.size == blockers.size
-    invariant every other in 0..blockers.size {
-      outcome.worst[other].is_worst(
-        ranking[other],
-        ranking[..other],
-        if other < at { 0 } else { wait_for(blockers[other]) },
-      )
+    // The tasks from `at` down have their own runs' responses, and the rest still have the first's.
+    invariant outcome.worst.size == blockers.size and every other in 0..blockers.size {
+      blocking = if other < at { 0 } else { wait_for(blockers[other]) }
+      outcome.worst[other].is_worst(ranking[other], ranking[..other], blocking)
     }
 
     invariant if played is some(held) {

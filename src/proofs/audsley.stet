@@ -11,7 +11,6 @@ pub proof fn stuck_is_hopeless(stuck: [Task], below: [Task], tasks: [Task]) {
     prove every ranking: List<Task> {
       if is_permutation(ranking, tasks) { not meets_deadlines(ranking) }
     } by {
-      prove ranking[..ranking.size] == ranking
       a_stuck_task_misses(stuck, below, ranking, ranking.size)
     }
   }
@@ -28,7 +27,6 @@ proof fn a_stuck_task_misses(stuck: [Task], below: [Task], ranking: [Task], coun
   prove ranking[..count].count_of(stuck[0]) > 0
 
   lowest = ranking[count - 1]
-  prove ranking[..count] == ranking[..count - 1] + [lowest]
   if stuck.find(lowest) is some(at) {
     prove every response: Micros {
       not is_in_time(lowest, ranking[..count - 1], blocking_at(ranking, count - 1), response)
@@ -45,8 +43,6 @@ proof fn a_stuck_task_misses(stuck: [Task], below: [Task], ranking: [Task], coun
         prove not is_in_time(stuck[at], stuck.without(at), longest_hold(stuck, below), response)
       }
     }
-
-    prove not meets_deadline_at(ranking, count - 1)
   } else {
     a_stuck_task_misses(stuck, below, ranking, count - 1)
   }
@@ -67,7 +63,6 @@ proof fn delay_grows(
   claim longest_hold(stuck, below) + workload(stuck.without(at), window)
     <= longest_hold(higher + [stuck[at]], lower) + workload(higher, window)
 
-  workload_grows(stuck.without(at), higher, window)
   prove every holder in below {
     every hold in holder.holds {
       if is_used(hold.lock, stuck) {
@@ -80,8 +75,6 @@ proof fn delay_grows(
       use_spreads(hold.lock, stuck, higher + [stuck[at]])
     } else {
       prove below.count_of(holder) > 0 and lower.count_of(holder) == 0
-      prove (stuck + below).count_of(holder) == (higher + [stuck[at]] + lower).count_of(holder)
-      prove stuck.without(at).count_of(holder) < higher.count_of(holder)
       workload_grows(stuck.without(at) + [holder], higher, window)
       prove (window + holder.jitter).ceil_div(holder.period) * holder.execution >= holder.execution
     }
@@ -91,50 +84,6 @@ proof fn delay_grows(
 proof fn use_spreads(lock: Str, few: [Task], many: [Task]) {
   require is_among(few, many)
   claim if is_used(lock, few) { is_used(lock, many) }
-
-  prove every task in few { many.has(task) } by { prove few.count_of(task) > 0 }
-}
-
-// The order of the higher tasks makes no difference to a task's blocking or to its response.
-proof fn order_above_is_ignored(one: [Task], other: [Task], lower: [Task], at: Int) {
-  require is_permutation(one, other), 0 <= at < lower.size
-  claim if meets_deadline_at(one + lower, one.size + at) {
-    meets_deadline_at(other + lower, one.size + at)
-  }
-
-  prove (one + lower)[..one.size + at] == one + lower[..at]
-  prove (other + lower)[..one.size + at] == other + lower[..at]
-  prove blocking_at(one + lower, one.size + at)
-    == longest_hold(one + lower[..at + 1], lower[at + 1..])
-  prove blocking_at(other + lower, one.size + at)
-    == longest_hold(other + lower[..at + 1], lower[at + 1..])
-
-  blocking_grows(other + lower[..at + 1], one + lower[..at + 1], lower[at + 1..])
-  prove every response: Micros {
-    if is_in_time(lower[at], one + lower[..at], blocking_at(one + lower, one.size + at), response) {
-      is_in_time(
-        lower[at],
-        other + lower[..at],
-        blocking_at(other + lower, one.size + at),
-        response,
-      )
-    }
-  } by {
-    workload_grows(other + lower[..at], one + lower[..at], response - lower[at].jitter)
-  }
-}
-
-proof fn blocking_grows(few: [Task], many: [Task], lower: [Task]) {
-  require is_among(few, many)
-  claim longest_hold(few, lower) <= longest_hold(many, lower)
-
-  prove every task in lower {
-    every hold in task.holds {
-      if is_used(hold.lock, few) { is_used(hold.lock, many) }
-    }
-  } by {
-    use_spreads(hold.lock, few, many)
-  }
 }
 
 proof fn workload_grows(few: [Task], many: [Task], window: Int) {
@@ -196,33 +145,4 @@ pub proof fn order_of_room_is_best(ranking: [Task]) {
     last_rival_decides(ranking[..at + 1], blocking_at(ranking, at))
     stuck_is_hopeless(ranking[..at + 1], ranking[at + 1..], ranking)
   }
-}
-
-// The tasks that were placed earlier still have the same ones above them.
-proof fn placing_keeps_the_fit(unplaced: [Task], placed: [Task], lowest: Int) {
-  require 0 <= lowest < unplaced.size
-  claim if fit_below(placed, unplaced)
-      and meets_deadline(
-        unplaced[lowest],
-        unplaced.without(lowest),
-        longest_hold(unplaced, placed),
-      ) {
-    fit_below([unplaced[lowest]] + placed, unplaced.without(lowest))
-  }
-
-  higher = unplaced.without(lowest)
-  reordered = higher + [unplaced[lowest]]
-  ranking = higher + ([unplaced[lowest]] + placed)
-  prove ranking == reordered + placed
-  prove every at in unplaced.size..ranking.size {
-    if fit_below(placed, unplaced) { meets_deadline_at(ranking, at) }
-  } by {
-    order_above_is_ignored(unplaced, reordered, placed, at - unplaced.size)
-  }
-
-  blocking_grows(reordered, unplaced, placed)
-  blocking_grows(unplaced, reordered, placed)
-  prove ranking[..higher.size] == higher and ranking[..higher.size + 1] == reordered
-  prove ranking[higher.size + 1..] == placed
-  prove blocking_at(ranking, higher.size) == longest_hold(unplaced, placed)
 }

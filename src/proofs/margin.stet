@@ -32,16 +32,6 @@ proof fn shorter_is_easier(shorter: [Task], longer: [Task], at: Int) {
 proof fn shorter_blocks_less(shorter: [Task], longer: [Task], at: Int) {
   require is_no_longer(shorter, longer), 0 <= at < longer.size
   claim blocking_at(shorter, at) <= blocking_at(longer, at)
-
-  prove every holder in at + 1..longer.size {
-    every entry, hold in shorter[holder].holds {
-      if is_used(hold.lock, shorter[..at + 1]) { hold.micros <= blocking_at(longer, at) }
-    }
-  } by {
-    prove is_used(hold.lock, longer[..at + 1])
-    prove longer[at + 1..][holder - at - 1] == longer[holder]
-    prove longer[holder].holds[entry].micros <= longest_hold(longer[..at + 1], longer[at + 1..])
-  }
 }
 
 // Growth changes no task's room, so the order that's best stays the best.

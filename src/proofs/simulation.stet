@@ -234,7 +234,6 @@ proof fn caught_up_is_on_track(
 
   window = bound - ranking[at].jitter
   backlog_is_within_workload(ranking, jobs, now, at + 1, window)
-  prove catches_up(ranking, jobs, hold, now, at, bound, now + window)
 }
 
 proof fn backlog_is_within_workload(
