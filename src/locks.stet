@@ -1,6 +1,8 @@
 // Finds who can block whom in a ranking. A lock's *ceiling* is the position of its highest user.
 // While a task holds the lock, only the tasks above that ceiling can preempt it.
-import ./model { Micros, PositiveMicros, Task, blocking_at, is_used, longest_hold }
+import ./model { Hold, Micros, PositiveMicros, Task, blocking_at, is_used, longest_hold }
+
+part proofs/locks
 
 // A hold that keeps the tasks from `ceiling` down to just above `holder` waiting.
 pub data Blocker { holder: Size, ceiling: Size, lock: Text, micros: PositiveMicros }
@@ -46,19 +48,6 @@ pub fn ceilings(ranking: [Task]) -> Map<Text, Size> {
   found
 }
 
-// No task that the hold can block has a shorter blocker.
-spec fn is_counted(hold: model.Hold, holder: Int, ranking: [Task], blockers: [Blocker?]) -> Bool {
-  0 <= holder < ranking.size and blockers.size == ranking.size and every at in 0..holder {
-    if is_used(hold.lock, ranking[..at + 1]) { hold.micros <= wait_for(blockers[at]) }
-  }
-}
-
-spec fn are_counted(holders: Int, ranking: [Task], blockers: [Blocker?]) -> Bool {
-  0 <= holders <= ranking.size and every holder in 0..holders {
-    every hold in ranking[holder].holds { is_counted(hold, holder, ranking, blockers) }
-  }
-}
-
 // The longest hold that can block each task. Ties go to the highest holder, then to its first hold.
 pub fn blockers(ranking: [Task]) -> List<Blocker?> {
   claim result.size == ranking.size and can_all_block(result, ranking)
@@ -96,12 +85,6 @@ pub fn blockers(ranking: [Task]) -> List<Blocker?> {
 }
 
 pub fn wait_for(blocker: Blocker?) -> Micros { blocker?.micros else 0 }
-
-spec fn is_covered(holds: [model.Hold], upper: [Task], micros: Int) -> Bool {
-  every hold in holds {
-    if is_used(hold.lock, upper) { hold.micros <= micros }
-  }
-}
 
 // How long `lower` can block the lowest of `upper`, whichever task that is.
 pub fn blocking(upper: [Task], lower: [Task]) -> Micros {

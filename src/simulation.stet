@@ -81,8 +81,8 @@ pub fn run_each(ranking: [Task], blockers: [Blocker?]) -> Run {
 }
 
 // Stops as soon as none of the `count` highest tasks is ready. They've had their longest responses
-// by then, and the rest of the run can be far longer.
-// It's inline so that a run with no blocker pays nothing for locks in its loop.
+// by then, and the rest of the run can be far longer. This is inline so that a run with no blocker
+// pays nothing for locks in its loop.
 inline fn run_for_top(ranking: [Task], count: Size, blocker: Blocker?, on_slice: fn(Slice)) -> Run {
   require count <= ranking.size
   require if blocker is some(held) {

@@ -37,7 +37,8 @@ pub fn Problem.message(self) -> Text {
       "line {line}: the analysis doesn't cover a deadline that's longer than the period"
     :bad_lock_entry(line, entry) =>
       "line {line}: {entry} must look like can_tx:300, with a name of ASCII letters, digits and _"
-    :bad_hold(line, lock, execution) => "line {line}: the hold of {lock} must be a whole number from 1 to the execution time, {execution}"
+    :bad_hold(line, lock, execution) => "line {line}: the hold of {lock} must be a whole number "
+      + "from 1 to the execution time, {execution}"
     :repeated_lock(line, lock) => "line {line}: the lock {lock} is given twice"
     :unshared_lock(line, lock) =>
       "line {line}: no other task uses the lock {lock}, so it may be misspelled"
