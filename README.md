@@ -24,8 +24,8 @@ The file (or `-` for standard input) has these five columns, in whole microsecon
 
 One processor always runs the ready task of highest priority, which is 1. A job is ready once its
 input arrives, up to `jitter_us` into its period. Deadlines and responses count from the start of
-the period, and a deadline can't be longer than the period. Locks and switching costs aren't
-modeled.
+the period, and a deadline can't be longer than the period. A sixth column can give each task's
+[locks](#locks). Switching costs aren't modeled.
 
 In this example, the old ranking makes brake_request miss. The report goes on:
 
@@ -86,9 +86,60 @@ processor, where it never stops early. There, adding an hourly task to 100 other
 seconds, and adding it to 1,000 took from a minute and a half to over two and a half. The closest
 ranking accounts for up to about half of those times.
 
+Two hundred tasks with periods from 1 ms to 1 s and fifty locks take under half a second. The slowest
+such set that was tried took about two, with an overloaded processor and many different blockers,
+each of which needs its own simulation.
+
+## Locks
+
+The optional `locks` column lists the locks that a task takes, as in examples/braking_locks.csv:
+
+    name,period_us,execution_us,deadline_us,jitter_us,locks
+    wheel_speed,1000,200,1000,50,wheel_data:20
+    valve_drive,2000,300,2000,100,
+    abs_control,5000,900,5000,250,wheel_data:60
+    brake_request,10000,400,6000,4600,can_tx:50
+    diagnostics,20000,1200,20000,0,can_tx:300 wheel_data:40
+
+A cell is empty, or has entries between spaces. Each gives a lock and its *hold*: the longest that
+the task keeps it at a time, from 1 us up to the execution time, which it's part of. A lock's name
+has only ASCII letters, digits and underscores, and case matters. A file is refused if a lock is
+twice in one cell, or if only one task uses it, since it's probably misspelled.
+
+Holds may nest, so their sum may exceed the execution time, and an outer hold includes the inner
+ones. They're assumed not to overlap in any other way. If a task takes a second lock and then
+releases the first while it keeps the second, give both the length of the whole chain, or the bounds
+can be too short.
+
+A lock's *ceiling* is the priority of its highest user. While a task holds it, only tasks above the
+ceiling can preempt that task. If any task has a lock, each ranking shows what that costs:
+
+    New ranking: Audsley's algorithm
+    priority  task           period  execution  jitter  deadline  bound  simulated  blocking  blocker
+           1  wheel_speed      1000        200      50      1000    310        310        60  abs_control (wheel_data)
+           2  brake_request   10000        400    4600      6000   5500       5500       300  diagnostics (can_tx)
+           3  valve_drive      2000        300     100      2000   1500       1500       300  diagnostics (can_tx)
+           4  abs_control      5000        900     250      5000   3050       3050       300  diagnostics (can_tx)
+           5  diagnostics     20000       1200       0     20000   3900       3900         0  -
+    Ceilings: wheel_data 1, can_tx 2
+    Margin: +27.0% on every execution time, limited by brake_request
+    Timeline: 100 us per column, simulated until 4400, with diagnostics holding can_tx
+
+- **blocking** is the longest single hold, by a lower task, of a lock whose ceiling is at or above
+  this task, even if it uses no lock itself. The bound counts it once, as extra work of the task's
+  own. It counts in the search too, where the tasks that are already placed can block.
+- **blocker** is that hold's task and lock. Ties go to the highest task, then to its first entry.
+- **simulated** comes from the task's own run, in which its blocker's first job has just taken the
+  lock at time 0, and keeps it until it has run for the hold. No other lock is taken.
+- **Margin** grows or shrinks the holds with the execution times, each rounded up. So a cut by the
+  closest ranking's margin has to cut the holds too.
+- **Timeline** draws the run of the task with the least deadline minus simulated response, or the
+  highest one if several tie.
+
 ## What's proved
 
-Here "meets its deadline" means the standard response-time inequality, in src/model.stet. The proofs
+Here "meets its deadline" means the standard response-time inequality with blocking, in
+src/model.stet. Each order of priorities is judged with its own ceilings and blocking. The proofs
 start from the tasks that were read from the file. They cover runs that finish. Parsing, simulating,
 checking and wording the report are proved to end, but the searches that call C aren't. Nor is it
 proved that no run panics, which exits with 101.
@@ -103,14 +154,17 @@ Whatever the C module answers, and thanks to those checks:
 
 - The new ranking, or the closest, gives each task exactly one priority, which no other has. No two
   tasks have the same name.
+- Each task's blocker is a hold that can block it, and no other can block it for longer. Which of
+  several equal holds is named is only tested.
 - An accepted ranking meets every deadline, and no other ranking has a larger margin.
 - Unless the result is rejected, each ranking meets every deadline at its margin, and so with any
-  shorter execution times. The task that limits the margin misses at every larger one whose times
-  fit in 32 bits.
+  shorter execution times and holds. The task that limits the margin misses at every larger one
+  whose times fit in 32 bits.
 - A simulated response that's longer than its bound rejects the result, in any of the rankings, as
-  given or at its margin.
+  given or at its margin, and blocked or not.
 - NO RANKING means that no order of priorities passes, the old one included. The tasks that are
-  blamed are from the set, and each of them misses when it's below the others.
+  blamed are from the set, and each of them misses when it's below the others and above the
+  rest of the set.
 - With NO RANKING, the closest ranking is in order of deadline minus jitter, some task in it misses,
   and no other ranking has a larger margin. If it has a margin, that's negative, and the set passes
   once it's cut by that much.
@@ -127,19 +181,23 @@ margin is accepted. That it's then given the very same ranking, ties included, i
 ## What's only tested
 
 These are compared with a plain processor that runs a microsecond at a time, on generated sets of up
-to five tasks:
+to five tasks, with and without locks:
 
 - The C module's bounds are the true worst responses, and other timings of the inputs don't beat
-  them. Only this ties the inequality to every schedule that the model allows.
+  them. Nor does an accepted ranking miss when its jobs take their locks at random places, nested or
+  apart, as given or at its margin. Only this ties the inequality to every schedule that the model
+  allows.
 - The simulation runs the jobs that a processor would, and the timeline shows them.
 - Every task that isn't blamed for NO RANKING fits below those that are.
-- The printed rankings, bounds and margins, which a test reads back from the report. That includes
-  the order of ties in the closest ranking.
+- The printed rankings, bounds, blockers and margins, which a test reads back from the report. That
+  includes the order of ties in the closest ranking.
 
 The C module is also tested against the simulation on sets of up to 40 tasks with times of up to 32
 bits, at deadlines that are only just met, and on a processor that's exactly full. That it ranks by
 period is tested too. Sets of all these kinds are cut by their closest ranking's margin and planned
-again. Scripts run the built program on thousands of tasks.
+again. A blocked task's run stops once it has caught up, which is tested to change no response.
+Scripts run the built program on thousands of tasks, and on 200 with locks.
 
-Reading the file's rows, columns and times, which names look alike, that a large or a rejected plan
-is printed whole, and the rest of the report's wording have tests of their own.
+Reading the file's rows, columns, times and locks, which names look alike, that a large or a rejected
+plan is printed whole, which run a timeline draws, and the rest of the report's wording have tests
+of their own.
