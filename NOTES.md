@@ -1,14 +1,13 @@
 # Notes
 
 ## Open questions
-- Can a task's holds overlap without nesting, as when it takes a, takes b, and then releases a
-  before b? The ticket only says that they may nest, and counts the longest single hold. A chain of
-  overlapping holds could block a task for longer than that, and the file can't show one. So holds
-  are taken to be nested or apart, with a waiting task let in between two that are apart. README.md
-  says how to enter a chain.
+- What should `--priorities` do when its range has fewer numbers than there are tasks, as `3:1` has
+  for five? The ticket's formula would give some tasks the same number (3, 3, 2, 2, 1), against rule
+  1. The bounds assume that a higher task preempts a lower one, so a kernel that was given those
+  numbers could miss a deadline in an accepted ranking. So such a run is refused, with exit code 2.
 
 ## Rules that must always hold
-1. Every task gets a priority, and no two tasks get the same one.
+1. Every task gets a priority, and no two tasks get the same one, with or without `--priorities`.
 2. If a ranking is accepted, every task meets its deadline in the model, however late within its
    jitter each input arrives, and wherever in their jobs the tasks take their locks.
 3. A task set that passed with the old ranking still passes, with blocking counted in both.
@@ -20,6 +19,9 @@
 7. If every execution time and hold is cut by the closest ranking's margin, and rounded up to a
    microsecond, the command accepts that same ranking.
 8. A ranking that misses as given is never called accepted, by the report or by the exit code.
+9. Every priority that's printed under `--priorities` is within its range.
+10. A lock's ceiling shows the same number as its highest user does in that table.
+11. `--priorities` changes no order of tasks, and no bound, margin or timeline.
 
 ## Other rules
 - The old ranking leaves tasks with equal periods in the file's order.
@@ -36,6 +38,9 @@
   plain spaces and tabs may be outside its quotes. A file with no tasks is refused.
 - Any kind of space may separate the entries of a `locks` cell. If several locks have only one user,
   the first in the file is named, and only once every row has been read without a mistake.
+- A task that's waiting is let in between two holds that are apart, so only one of them blocks it.
+- The numbers in `--priorities` may have leading zeros. They may be equal, which leaves room for one
+  task. A mistake in the file is reported before a range that's too narrow.
 - Names must differ, and can't be blank or have control characters. Letter case tells names apart.
   Invisible characters don't, and nor does the way that a space or an accent is typed.
 - A rejected result is still printed in full, so that the disagreement can be looked into. If
