@@ -1,4 +1,4 @@
-// priorities [--span US] FILE
+// priorities [--span US] [--priorities HIGHEST:LOWEST] FILE
 //
 // Reads a task set, and reports its old and new rankings. Only an accepted ranking exits with 0.
 import cli
@@ -8,19 +8,27 @@ import ./audsley { is_hopeless }
 import ./legacy { was_always_right }
 import ./margin { can_pass_at }
 import ./model { PositiveMicros, meets_deadlines }
+import ./numbering { Range, has_room }
 import ./plan { Plan, Verdict }
 import ./report
 import ./task_file
 
 // Assigns priorities that meet every deadline, and compares them with shortest period first.
 data Options {
-  // CSV with name,period_us,execution_us,deadline_us,jitter_us, and optionally locks. That has each
-  // lock that a task takes and its longest hold in microseconds, as in "can_tx:300 wheel_data:40"
+  // CSV with name,period_us,execution_us,deadline_us,jitter_us, and
+  // optionally locks. That has each lock that a task takes and its longest
+  // hold in microseconds, as in "can_tx:300 wheel_data:40"
   file: cli.FileOrDash,
   span: PositiveMicros?,  // draw only the first US microseconds of each timeline
+  // spread each ranking's priorities and ceilings evenly over this range,
+  // as in 40:10, in place of 1, 2, 3. Each end is from 0 to 65535. The range
+  // may run up or down, and needs a number for every task
+  priorities: Range?,
 }
 
-Options is cli.Cli { file as "FILE", span as "--span US" }
+Options is cli.Cli {
+  file as "FILE", span as "--span US", priorities as "--priorities HIGHEST:LOWEST"
+}
 
 const bad_input = 2
 const output_lost = 4
@@ -51,11 +59,15 @@ fn run(options: Options) -> u8 {
 
   // That plan and its own verdict are all that's printed, and the exit code says the same.
   claim (result == 2)
-    == (io.reader_or_stdin failed _ or io.Reader.read_all failed _ or task_file.parse failed _)
+    == (io.reader_or_stdin failed _
+      or io.Reader.read_all failed _
+      or task_file.parse failed _
+      or (last task_file.parse returned tasks and not has_room(options.priorities, tasks.size)))
   claim (result == 4) == (io.write_stdout failed _)
   claim if result != 2 and result != 4 {
     last Plan.of returned plan
-      and io.printed() == report.describe(plan, plan.verdict(), options.span).bytes
+      and io.printed()
+        == report.describe(plan, plan.verdict(), options.span, options.priorities).bytes
       and (result == 0) == (plan.verdict() is :accepted)
       and (result == 1) == (plan.verdict() is :no_ranking)
       and (result == 3) == (plan.verdict() is :rejected(_))
@@ -83,9 +95,10 @@ fn run(options: Options) -> u8 {
       and if closest.margin is some(found) { can_pass_at(tasks, found.scale) } else { true }
   }
 
-  // If C answers correctly, a set that any ranking passes is accepted, unless the report is lost.
+  // If C answers correctly, a set that any ranking passes is accepted, unless the report is lost
+  // or the range is too narrow.
   claim if was_always_right() and last task_file.parse returned tasks and not is_hopeless(tasks) {
-    result == 0 or result == 4
+    result == 0 or result == 4 or not has_room(options.priorities, tasks.size)
   }
 
   input = io.reader_or_stdin(options.file.path()).read_all() catch e {
@@ -93,13 +106,20 @@ fn run(options: Options) -> u8 {
   }
 
   tasks = task_file.parse(input) catch problem { return report_error(bad_input, problem.message()) }
+  if options.priorities is some(range) and tasks.size > range.capacity() {
+    return report_error(
+      bad_input,
+      "--priorities {range} is too narrow to give each of {tasks.size} tasks a priority of its own",
+    )
+  }
+
   plan = Plan.of(tasks)
   verdict = plan.verdict()
   if plan.proposal is :stuck(_, closest) and closest.margin is some(found) {
     proof margin.margin_holds_for_the_set(tasks, closest.timing.ranking, found)
   }
 
-  io.write_stdout(report.describe(plan, verdict, options.span)) catch e {
+  io.write_stdout(report.describe(plan, verdict, options.span, options.priorities)) catch e {
     return report_error(output_lost, "the report is incomplete: {e}")
   }
 

@@ -650,3 +650,28 @@ test "a lock that's twice in a cell exits with 2" {
   expect Stdout.out == ""
   expect Log.lines == ["priorities: line 2: the lock bus is given twice"]
 }
+
+test "a range with fewer numbers than tasks exits with 2, whether or not a ranking passes" {
+  range = each("4:1", "1:4", "7:7")
+  tasks = each(heavy_braking(), plain.grown(heavy_braking(), 500))
+  expect run_on(to_csv(tasks), ["--priorities", range, "tasks.csv"]) == 2
+  expect Stdout.out == ""
+  expect Log.lines == [
+    "priorities: --priorities {range} is too narrow to give each of 5 tasks a priority of its own",
+  ]
+}
+
+fn printed_priorities() -> List<Int> {
+  Stdout.out.utf8_lossy().lines().filter_map(line => line.first_bytes(8).trim().to_int())
+}
+
+test "a range with just enough numbers is used" {
+  (range, printed) = each(("1:0", [1, 0, 1, 0]), ("0:1", [0, 1, 0, 1]))
+  expect run_on(to_csv(late_input()), ["--priorities", range, "tasks.csv"]) == 0
+  expect printed_priorities() == printed
+}
+
+test "one number is enough for a lone task" {
+  expect run_on(to_csv([task("only", 10, 1)]), ["--priorities", "7:7", "tasks.csv"]) == 0
+  expect printed_priorities() == [7, 7]
+}

@@ -25,6 +25,15 @@ fn Range.distance(self) -> Int { (@highest - @lowest).abs() }
 // The most tasks that can each have a number of their own.
 pub fn Range.capacity(self) -> Int { @distance() + 1 }
 
+// There's a number for each of `count` tasks.
+pub spec fn has_room(range: Range?, count: Int) -> Bool {
+  if range is some(given) {
+    count <= max(given.highest, given.lowest) - min(given.highest, given.lowest) + 1
+  } else {
+    true
+  }
+}
+
 // The priorities of `count` tasks, highest first. With no range, they count up from 1.
 pub fn priorities(range: Range?, count: Size) -> List<Int> {
   List.filled_by(count, at => if range is some(given) { given.spread(at, count) } else { at + 1 })

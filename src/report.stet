@@ -3,31 +3,34 @@ import unicode
 import ./locks { Blocker }
 import ./margin { unscaled }
 import ./model { PositiveMicros, Task }
+import ./numbering { Range }
 import ./plan { Assessment, Plan, Verdict }
 import ./timeline
 import ./timing { Fault, Timing }
 
-// With no `span`, each timeline shows its whole simulation.
-pub fn describe(plan: Plan, verdict: Verdict, span: PositiveMicros?) -> Text {
+// With no `span`, each timeline shows its whole simulation. With no `range`, priorities count up
+// from 1.
+pub fn describe(plan: Plan, verdict: Verdict, span: PositiveMicros?, range: Range?) -> Text {
   claim terminates
   claim result.ends_with("\n\n{conclusion(verdict)}\n")
 
   new = match plan.proposal {
-    :ranked(assessment) => section(assessment, span)
+    :ranked(assessment) => section(assessment, span, range)
     :stuck(rivals, closest) => {
       names = rivals.ranking.map(task => task.name).join(", ")
       "None. Whichever of these ranks lowest can miss its deadline: {names}\n\n"
-        + "Closest ranking: largest margin, but it misses as given\n{section(closest, span)}"
+        + "Closest ranking: largest margin, but it misses as given\n{section(closest, span, range)}"
     }
   }
 
-  "Old ranking: shortest period first (times in microseconds)\n{section(plan.by_period, span)}\n"
+  "Old ranking: shortest period first (times in microseconds)\n"
+    + "{section(plan.by_period, span, range)}\n"
     + "New ranking: Audsley's algorithm\n{new}\n"
     + "{timeline.legend}\n\n"
     + "{conclusion(verdict)}\n"
 }
 
-fn section(assessment: Assessment, span: PositiveMicros?) -> Text {
+fn section(assessment: Assessment, span: PositiveMicros?, range: Range?) -> Text {
   room = if assessment.margin is some(found) {
     "{growth(found.scale)} on every execution time, limited by {found.bottleneck}"
   } else {
@@ -36,7 +39,10 @@ fn section(assessment: Assessment, span: PositiveMicros?) -> Text {
 
   timing = assessment.timing
   chart = timeline.draw(timing.ranking, span else timing.simulated.end, tightest_blocker(timing))
-  "{ranking_table(timing)}{ceilings_line(timing.ranking)}Margin: {room}\n{chart}"
+  priorities = numbering.priorities(range, timing.ranking.size)
+  ranking_table(timing, priorities)
+    + ceilings_line(timing.ranking, priorities)
+    + "Margin: {room}\n{chart}"
 }
 
 // The blocker of the task whose simulated response leaves it the least time, or the highest such.
@@ -48,10 +54,10 @@ fn tightest_blocker(timing: Timing) -> Blocker? {
   timing.blockers[try spare.find_min_by(micros => micros)]
 }
 
-fn ceilings_line(ranking: [Task]) -> Text {
+fn ceilings_line(ranking: [Task], priorities: [Int]) -> Text {
   ceilings = locks.ceilings(ranking).map((lock, position) => (position, "{lock}")).sorted()
   if ceilings.is_empty() { return "" }
-  "Ceilings: {ceilings.map(((position, lock)) => "{lock} {position + 1}").join(", ")}\n"
+  "Ceilings: {ceilings.map(((position, lock)) => "{lock} {priorities[position]}").join(", ")}\n"
 }
 
 fn growth(scale: Int) -> Text {
@@ -61,14 +67,14 @@ fn growth(scale: Int) -> Text {
 
 expect [1, 995, 1000, 3456].map(growth) == ["-99.9%", "-0.5%", "+0.0%", "+245.6%"]
 
-fn ranking_table(timing: Timing) -> Text {
+fn ranking_table(timing: Timing, priorities: [Int]) -> Text {
   var rows: List<List<Text>> = [
     ["priority", "task", "period", "execution", "jitter", "deadline", "bound", "simulated"],
   ]
   for at, task in timing.ranking {
     simulated = timing.simulated.worst[at]
     rows.push([
-      "{at + 1}",
+      "{priorities[at]}",
       task.name,
       "{task.period}",
       "{task.execution}",

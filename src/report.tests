@@ -1,7 +1,8 @@
+import random
 import ./legacy { Legacy }
 import ./model { Task }
 import ./plain
-import ./samples { holding, large_set, late_input, locked_set, small_set, task }
+import ./samples { holding, large_set, late_input, locked_set, small_set, task, with_locks }
 
 test conclusion {
   :accepted                                     => "ACCEPTED: the new ranking meets every deadline, and the simulation agrees."
@@ -13,9 +14,9 @@ test conclusion {
   :rejected(:among_rivals(:false_miss("a", 7))) => "REJECTED: among the tasks that couldn't be placed, a is said to miss its deadline, but met it in the simulation, at 7."
 }
 
-fn report_on(tasks: [Task], span: PositiveMicros? = none) -> Text {
+fn report_on(tasks: [Task], span: PositiveMicros? = none, range: Range? = none) -> Text {
   plan = Plan.of(tasks)
-  describe(plan, plan.verdict(), span)
+  describe(plan, plan.verdict(), span, range)
 }
 
 test "a ranking that no shrinking helps has no margin" {
@@ -102,7 +103,7 @@ fn expect_shown(text: Str, timing: Timing) {
 test "a large plan is printed whole, with long names and times" (seed: u32) {
   prefix = "Wheel_Speed_".repeat(9)
   plan = Plan.of(large_set(seed).map(row => Task { ..row, name: "{prefix}{row.name}" }))
-  parts = describe(plan, plan.verdict(), none).split_text("\n\n").list()
+  parts = describe(plan, plan.verdict(), none, none).split_text("\n\n").list()
   expect_shown(parts[0], plan.by_period.timing)
   match plan.proposal {
     :ranked(new) => expect_shown(parts[1], new.timing)
@@ -151,6 +152,9 @@ test "ceilings are listed from the highest, and then by name in ASCII order" {
     holding(task("third", 30, 1), all_locks),
   ]
   expect report_on(tasks).count("\nCeilings: z 1, 10 2, 9 2, B 2, _ 2, a 2\nMargin: ") == 2
+  expect report_on(tasks, range: Range { highest: 9, lowest: 0 })
+      .count("\nCeilings: z 9, 10 5, 9 5, B 5, _ 5, a 5\nMargin: ")
+    == 2
 }
 
 // The first timeline's heading. The tasks' simulated responses are 3, 6 and 7.
@@ -168,4 +172,51 @@ test "the timeline is of the task with the least time to spare, or the highest o
   expect heading_with([9, 11, 12]) == ", with c holding y"
   expect heading_with([9, 12, 12]) == ""
   expect heading_with([2, 4, 7]) == ", with c holding y"
+}
+
+// What an engineer would do by hand to a report whose `count` tasks are numbered from 1.
+fn renumbered(report: Str, range: Range, count: Size) -> List<Text> {
+  numbers = List.filled_by(count, at => {
+    // Division rounds toward 0, and so toward the highest.
+    range.highest + if at == 0 { 0 } else { at * (range.lowest - range.highest) / (count - 1) }
+  })
+
+  report.lines().map(line => {
+    if line.first_bytes(8).trim().to_int() is some(priority) {
+      "{numbers[priority - 1]}".pad_start(8) + line[8..]
+    } else if line.strip_prefix("Ceilings: ") is some(entries) {
+      "Ceilings: "
+        + entries.split_text(", ")
+          .map(entry => {
+            (lock, ceiling) = entry.cut(' ')
+            "{lock} {numbers[(ceiling?.to_int() else panic("it's a priority")) - 1]}"
+          })
+          .join(", ")
+    } else {
+      "{line}"
+    }
+  })
+}
+
+test "a range changes the priorities and ceilings, and nothing else" (seed: u32) {
+  tasks = each(small_set(seed), locked_set(seed), with_locks(large_set(seed), seed))
+  var rng = random.new(seed)
+  distance = tasks.size - 1 + (rng.below(65537 - tasks.size) >> rng.below(17))
+  least = rng.below(65536 - distance)
+  plan = Plan.of(tasks)
+  verdict = plan.verdict()
+  from_one = describe(plan, verdict, none, none)
+  for (highest, lowest) in [(least, least + distance), (least + distance, least)] {
+    range = Range { highest, lowest }
+    expect describe(plan, verdict, none, range).lines().map(line => "{line}")
+      == renumbered(from_one, range, tasks.size)
+  }
+}
+
+test "a rejected report is renumbered too" {
+  Legacy.response_times.answer_next([3, 16])
+  rejected = report_on(late_input(), range: Range { highest: 40, lowest: 10 })
+  expect rejected.contains("\nREJECTED: ")
+  expect rejected.lines().filter_map(line => line.first_bytes(8).trim().to_int())
+    == [40, 10, 40, 10]
 }

@@ -25,7 +25,10 @@ check 2 'no such file or folder' missing.csv
 check 0 'late  ...#' --span 4 late.csv
 test "$(grep -c '^fast  ###\.$' printed)" = 1
 check 2 --span --span 0 late.csv
+check 0 '      10  fast' --priorities 40:10 late.csv
+check 2 '--priorities 7:7 is too narrow' --priorities 7:7 late.csv
 check 0 usage --help
+grep -q -- '--priorities HIGHEST:LOWEST  spread' printed
 grep -q 'optionally locks' printed
 test "$(grep -c ' of each timeline (1 to 4294967295)$' printed)" = 1
 
