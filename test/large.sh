@@ -31,6 +31,20 @@ check_ranking() {
 
 check_ranking 'New ranking' 2000
 
+# Over the widest range, the tasks keep their order and are spread by the formula.
+awk '{ print 65535 - int((NR - 1) * 65535 / 1999), $2 }' ranking > spread
+"$PROGRAM" --priorities 65535:0 many.csv > report
+ranking_under 'New ranking' | diff - spread
+
+# One task more than that range has numbers for is refused, before any is ranked.
+echo $header > crowd.csv
+seq 65537 | sed 's/.*/t&,1000000,1,1000000,0/' >> crowd.csv
+code=0
+"$PROGRAM" --priorities 0:65535 crowd.csv > report 2> error || code=$?
+test "$code" = 2
+test ! -s report
+grep -q -- '--priorities 0:65535 is too narrow to give each of 65537 tasks' error
+
 # Two tasks that clash are picked out from all the others.
 printf '%s\n' left,20000,3,5,0 right,20000,3,5,0 >> many.csv
 code=0
