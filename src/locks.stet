@@ -9,7 +9,7 @@ pub data Blocker { holder: Size, ceiling: Size, lock: Text, micros: PositiveMicr
   where ceiling < holder
 
 // The position of the lock's highest user.
-spec fn is_ceiling(ranking: [Task], lock: Str, position: Int) -> Bool {
+pub spec fn is_ceiling(ranking: [Task], lock: Str, position: Int) -> Bool {
   0 <= position < ranking.size
     and ranking[position].holds.any(hold => hold.lock == lock)
     and not is_used(lock, ranking[..position])

@@ -106,6 +106,8 @@ fn run(options: Options) -> u8 {
   }
 
   tasks = task_file.parse(input) catch problem { return report_error(bad_input, problem.message()) }
+
+  // The bounds only hold if no two tasks share a priority.
   if options.priorities is some(range) and tasks.size > range.capacity() {
     return report_error(
       bad_input,

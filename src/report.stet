@@ -1,9 +1,9 @@
 // Words a plan for the engineer who reads it.
 import unicode
-import ./locks { Blocker }
+import ./locks { Blocker, is_ceiling }
 import ./margin { unscaled }
 import ./model { PositiveMicros, Task }
-import ./numbering { Range }
+import ./numbering { Range, has_room }
 import ./plan { Assessment, Plan, Verdict }
 import ./timeline
 import ./timing { Fault, Timing }
@@ -11,6 +11,7 @@ import ./timing { Fault, Timing }
 // With no `span`, each timeline shows its whole simulation. With no `range`, priorities count up
 // from 1.
 pub fn describe(plan: Plan, verdict: Verdict, span: PositiveMicros?, range: Range?) -> Text {
+  proved require has_room(range, plan.by_period.timing.ranking.size)
   claim terminates
   claim result.ends_with("\n\n{conclusion(verdict)}\n")
 
@@ -31,6 +32,18 @@ pub fn describe(plan: Plan, verdict: Verdict, span: PositiveMicros?, range: Rang
 }
 
 fn section(assessment: Assessment, span: PositiveMicros?, range: Range?) -> Text {
+  proved require has_room(range, assessment.timing.ranking.size)
+
+  // The table and its ceilings are of one ranking, and have the same numbers.
+  spec ranking = assessment.timing.ranking
+  claim before ranking_table(shown, numbers) {
+    shown.ranking == ranking and numbers == numbering.priorities(range, ranking.size)
+  }
+
+  claim before ceilings_line(shown, numbers) {
+    shown == ranking and numbers == numbering.priorities(range, ranking.size)
+  }
+
   room = if assessment.margin is some(found) {
     "{growth(found.scale)} on every execution time, limited by {found.bottleneck}"
   } else {
@@ -55,10 +68,20 @@ fn tightest_blocker(timing: Timing) -> Blocker? {
 }
 
 fn ceilings_line(ranking: [Task], priorities: [Int]) -> Text {
+  // Each lock is shown with its highest user's priority.
+  claim before ceiling_entry(lock, priority) {
+    any position in 0..priorities.size {
+      is_ceiling(ranking, lock, position) and priority == priorities[position]
+    }
+  }
+
   ceilings = locks.ceilings(ranking).map((lock, position) => (position, "{lock}")).sorted()
   if ceilings.is_empty() { return "" }
-  "Ceilings: {ceilings.map(((position, lock)) => "{lock} {priorities[position]}").join(", ")}\n"
+  entries = ceilings.map(((position, lock)) => ceiling_entry(lock, priorities[position]))
+  "Ceilings: {entries.join(", ")}\n"
 }
+
+fn ceiling_entry(lock: Str, priority: Int) -> Text { "{lock} {priority}" }
 
 fn growth(scale: Int) -> Text {
   tenths = (scale - unscaled).abs()
@@ -67,11 +90,27 @@ fn growth(scale: Int) -> Text {
 
 expect [1, 995, 1000, 3456].map(growth) == ["-99.9%", "-0.5%", "+0.0%", "+245.6%"]
 
+spec fn starts_each_row(rows: [List<Text>], ranking: [Task], priorities: [Int]) -> Bool {
+  rows.size == ranking.size + 1
+    and ranking.size <= priorities.size
+    and every at in 0..ranking.size {
+      row = rows[at + 1]
+      row.size >= 2 and row[0] == "{priorities[at]}" and row[1] == ranking[at].name
+    }
+}
+
 fn ranking_table(timing: Timing, priorities: [Int]) -> Text {
+  proved require priorities.size == timing.ranking.size
+
+  // Below the header, each task has a row that begins with its priority and its name.
+  claim before unicode.format_table(cells, _) { starts_each_row(cells, timing.ranking, priorities) }
+
   var rows: List<List<Text>> = [
     ["priority", "task", "period", "execution", "jitter", "deadline", "bound", "simulated"],
   ]
   for at, task in timing.ranking {
+    invariant starts_each_row(rows, timing.ranking[..at], priorities)
+
     simulated = timing.simulated.worst[at]
     rows.push([
       "{priorities[at]}",
@@ -88,6 +127,8 @@ fn ranking_table(timing: Timing, priorities: [Int]) -> Text {
   if timing.ranking.any(task => not task.holds.is_empty()) {
     rows[0].append(["blocking", "blocker"])
     for at, blocker in timing.blockers {
+      invariant starts_each_row(rows, timing.ranking, priorities)
+
       who = blocker.map(held => "{timing.ranking[held.holder].name} ({held.lock})") else "-"
       rows[at + 1].append(["{locks.wait_for(blocker)}", who])
     }
