@@ -94,6 +94,8 @@ pub fn blocking(upper: [Task], lower: [Task]) -> Micros {
   var longest: Micros = 0
   for at, task in lower {
     invariant longest <= longest_hold(upper, lower)
+
+    // No hold so far can block for longer, so at the end it's the longest.
     invariant every done in lower[..at] { is_covered(done.holds, upper, longest) }
 
     for entry, hold in task.holds {

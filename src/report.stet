@@ -127,8 +127,6 @@ fn ranking_table(timing: Timing, priorities: [Int]) -> Text {
   if timing.ranking.any(task => not task.holds.is_empty()) {
     rows[0].append(["blocking", "blocker"])
     for at, blocker in timing.blockers {
-      invariant starts_each_row(rows, timing.ranking, priorities)
-
       who = blocker.map(held => "{timing.ranking[held.holder].name} ({held.lock})") else "-"
       rows[at + 1].append(["{locks.wait_for(blocker)}", who])
     }

@@ -147,6 +147,7 @@ fn is_overloaded(task: Task, higher: [Task], blocking: Micros) -> Bool {
 
   var free = whole_processor
   for at, other in higher {
+    // This ties the loop to `load`, which the lemma below is about.
     invariant free == whole_processor - load(higher[..at])
 
     free -= whole_processor * other.execution / other.period
