@@ -12,6 +12,7 @@ Building needs a C compiler. Keep tmp/main.foreign beside the program.
     stet build
     tmp/main examples/braking.csv
     tmp/main --span 1200 examples/braking.csv    # zooms the timelines in on the first 1,200 us
+    tmp/main --priorities 40:10 examples/braking.csv    # numbers the priorities from 40 down to 10
 
 The file (or `-` for standard input) has these five columns, in whole microseconds:
 
@@ -22,10 +23,11 @@ The file (or `-` for standard input) has these five columns, in whole microsecon
     brake_request,10000,400,6000,4600
     diagnostics,20000,1200,20000,0
 
-One processor always runs the ready task of highest priority, which is 1. A job is ready once its
-input arrives, up to `jitter_us` into its period. Deadlines and responses count from the start of
-the period, and a deadline can't be longer than the period. A sixth column can give each task's
-[locks](#locks). Switching costs aren't modeled.
+One processor always runs the ready task of highest priority, which is 1 unless you give
+[your own range](#your-kernels-numbers). A job is ready once its input arrives, up to `jitter_us`
+into its period. Deadlines and responses count from the start of the period, and a deadline can't be
+longer than the period. A sixth column can give each task's [locks](#locks). Switching costs aren't
+modeled.
 
 In this example, the old ranking makes brake_request miss. The report goes on:
 
@@ -75,7 +77,7 @@ rounding up to a microsecond, and the command accepts this ranking.
 |-|-|
 | 0 | The new ranking is accepted. |
 | 1 | No ranking meets every deadline. |
-| 2 | The file or the command line is wrong. |
+| 2 | The file or the command line is wrong, or `--priorities` has too few numbers for the tasks. |
 | 3 | The result is rejected, because an answer from the C module failed a cross-check. |
 | 4 | The report couldn't be written. |
 
@@ -136,6 +138,28 @@ ceiling can preempt that task. If any task has a lock, each ranking shows what t
 - **Timeline** draws the run of the task with the least deadline minus simulated response, or the
   highest one if several tie.
 
+## Your kernel's numbers
+
+`--priorities HIGHEST:LOWEST` spreads each ranking evenly over a range, which may run up or down.
+Each end is a whole number from 0 to 65535, written only in digits. With `--priorities 40:10`, the
+example with locks has:
+
+    priority  task           period  execution  jitter  deadline  bound  simulated  blocking  blocker
+          40  wheel_speed      1000        200      50      1000    310        310        60  abs_control (wheel_data)
+          33  brake_request   10000        400    4600      6000   5500       5500       300  diagnostics (can_tx)
+          25  valve_drive      2000        300     100      2000   1500       1500       300  diagnostics (can_tx)
+          18  abs_control      5000        900     250      5000   3050       3050       300  diagnostics (can_tx)
+          10  diagnostics     20000       1200       0     20000   3900       3900         0  -
+    Ceilings: wheel_data 40, can_tx 33
+
+The highest task gets HIGHEST and the lowest gets LOWEST. If those are d apart, then counting from 0
+at the top, task k of n is k × d / (n − 1) away from HIGHEST, with that quotient rounded down. A lone
+task gets HIGHEST. Only the `priority` columns and the ceilings' numbers change, and the highest
+still comes first.
+
+The range needs a number for every task, so five tasks fit in `5:1` but not in `4:1`. A narrower one
+is refused with exit code 2, because the bounds don't hold for tasks that share a priority.
+
 ## What's proved
 
 Here "meets its deadline" means the standard response-time inequality with blocking, in
@@ -154,6 +178,12 @@ Whatever the C module answers, and thanks to those checks:
 
 - The new ranking, or the closest, gives each task exactly one priority, which no other has. No two
   tasks have the same name.
+- In every table, each task's row has a number that no other has. Under `--priorities`, it's within
+  the range and follows the formula. The number for a lock's ceiling is its highest user's in that
+  table. Lining the rows up and joining them into the report are only tested.
+- A range is refused as too narrow just when it has fewer numbers than there are tasks. Otherwise the
+  rankings, bounds, margins and verdict are worked out from the file's tasks alone. That the rest of
+  the report, timelines included, is printed as it is without the option is only tested.
 - Each task's blocker is a hold that can block it, and no other can block it for longer. Which of
   several equal holds is named is only tested.
 - An accepted ranking meets every deadline, and no other ranking has a larger margin.
@@ -170,13 +200,14 @@ Whatever the C module answers, and thanks to those checks:
   once it's cut by that much.
 - A simulated response is the shortest one that satisfies the inequality, or is past the deadline if
   none does.
-- Once the command line and the file are read, the command prints one report, of the plan for that
-  file's tasks. The report ends with that plan's verdict, whose first words and exit code agree with
-  it. If it can't be written, the exit code is 4.
+- Once the command line and the file are read, and any range has room, the command prints one report,
+  of the plan for that file's tasks. The report ends with that plan's verdict, whose first words and
+  exit code agree with it. If it can't be written, the exit code is 4.
 
-As long as the C module's bounds and misses are right, a set is accepted whenever the old ranking or
-any other passes, and no result is rejected. So a set that's been cut by its closest ranking's
-margin is accepted. That it's then given the very same ranking, ties included, is only tested.
+As long as the C module's bounds and misses are right, and any range has room, a set is accepted
+whenever the old ranking or any other passes, and no result is rejected. So a set that's been cut by
+its closest ranking's margin is accepted. That it's then given the very same ranking, ties included,
+is only tested.
 
 ## What's only tested
 
@@ -198,6 +229,8 @@ period is tested too. Sets of all these kinds are cut by their closest ranking's
 again. A blocked task's run stops once it has caught up, which is tested to change no response.
 Scripts run the built program on thousands of tasks, and on 200 with locks.
 
-Reading the file's rows, columns, times and locks, which names look alike, that a large or a rejected
-plan is printed whole, which run a timeline draws, and the rest of the report's wording have tests
-of their own.
+Reports under random ranges are compared, line by line, with the same reports numbered from 1.
+
+Reading the file's rows, columns, times and locks, reading a range, which names look alike, that a
+large or a rejected plan is printed whole, which run a timeline draws, and the rest of the report's
+wording have tests of their own.
