@@ -163,33 +163,38 @@ is refused with exit code 2, because the bounds don't hold for tasks that share 
 ## What's proved
 
 Here "meets its deadline" means the standard response-time inequality with blocking, in
-src/model.stet. Each order of priorities is judged with its own ceilings and blocking. The proofs
-start from the tasks that were read from the file. They cover runs that finish. Parsing, simulating,
-checking and wording the report are proved to end, but the searches that call C aren't. Nor is it
-proved that no run panics, which exits with 101.
+src/model.stet. Each order of priorities is judged with its own ceilings and blocking.
 
-Nothing is proved about the C code. Each bound and miss in a table is **checked on every run**,
-against the inequality and the simulation. That check is proved to find every wrong answer, and to
-fault no right one. It allows a bound that's safe but longer than it need be. The miss that limits
-each margin, and the new ranking's order, are also checked on every run. So is that the old ranking
-has each task once, and the program panics if it hasn't.
+The proofs have these limits:
 
-Whatever the C module answers, and thanks to those checks:
+- They start from the tasks and options that were read. Reading them rightly is only tested.
+- They're about the figures that are worked out. That the report shows each in its place is only
+  tested, and so is that every table uses the range that you gave to `--priorities`.
+- They cover runs that finish. Parsing, simulating, checking and wording the report are proved to
+  end, but the searches that call C aren't. Nor is it proved that no run panics, which exits with 101.
+
+Nothing is proved about the C code. Its answers are **checked on every run** instead:
+
+- Each bound and miss is checked against the inequality and the simulation. That check is proved to
+  reject every unsafe bound and false miss, and nothing else. So it allows a bound that's longer than
+  it need be.
+- The miss that limits each margin is checked, and so is the new ranking's order.
+- The old ranking has to have each task once, or the program panics.
+
+Thanks to those checks, these are proved whatever the C module answers:
 
 - The new ranking, or the closest, gives each task exactly one priority, which no other has. No two
   tasks have the same name.
-- In every table, each task's row has a number that no other has. Under `--priorities`, it's within
-  the range and follows the formula. The number for a lock's ceiling is its highest user's in that
-  table. Lining the rows up and joining them into the report are only tested.
-- A range is refused as too narrow just when it has fewer numbers than there are tasks. Otherwise the
-  rankings, bounds, margins and verdict are worked out from the file's tasks alone. That the rest of
-  the report, timelines included, is printed as it is without the option is only tested.
+- No two rows of a table have the same priority number. A table that's numbered from a range stays
+  within it, and follows the formula. A lock's ceiling has its highest user's number in that table.
+- A range is refused as too narrow just when it has fewer numbers than there are tasks. It has no
+  other effect on the rankings, bounds, margins or verdict.
 - Each task's blocker is a hold that can block it, and no other can block it for longer. Which of
   several equal holds is named is only tested.
 - An accepted ranking meets every deadline, and no other ranking has a larger margin.
 - Unless the result is rejected, each ranking meets every deadline at its margin, and so with any
-  shorter execution times and holds. The task that limits the margin misses at every larger one
-  whose times fit in 32 bits.
+  shorter execution times and holds. The task that limits the margin misses at every larger margin,
+  as long as the times still fit in 32 bits.
 - A simulated response that's longer than its bound rejects the result, in any of the rankings, as
   given or at its margin, and blocked or not.
 - NO RANKING means that no order of priorities passes, the old one included. The tasks that are
@@ -200,14 +205,14 @@ Whatever the C module answers, and thanks to those checks:
   once it's cut by that much.
 - A simulated response is the shortest one that satisfies the inequality, or is past the deadline if
   none does.
-- Once the command line and the file are read, and any range has room, the command prints one report,
-  of the plan for that file's tasks. The report ends with that plan's verdict, whose first words and
-  exit code agree with it. If it can't be written, the exit code is 4.
+- Unless the command line or the file is refused, the command prints one report. It ends with the
+  verdict on that file's tasks, and the exit code agrees. If the report can't be written, the exit
+  code is 4.
 
-As long as the C module's bounds and misses are right, and any range has room, a set is accepted
-whenever the old ranking or any other passes, and no result is rejected. So a set that's been cut by
-its closest ranking's margin is accepted. That it's then given the very same ranking, ties included,
-is only tested.
+As long as the C module's bounds and misses are right, no result is rejected, and a set is accepted
+whenever the old ranking or any other passes, unless the range is too narrow for it. So a set that's
+been cut by its closest ranking's margin is accepted. That it's then given the very same ranking,
+ties included, is only tested.
 
 ## What's only tested
 
