@@ -921,3 +921,58 @@ test "a range of any other form exits with 2, and names the option" {
     "priorities: --priorities must look like 40:10, with two whole numbers from 0 to 65535 (see --help)",
   ]
 }
+
+const locks_header = "name,period_us,execution_us,deadline_us,jitter_us,locks\n"
+
+// If `lock` is can, its long holds make a miss.
+fn with_long_holds_of(lock: Str) -> Text {
+  "{locks_header}a,100,10,50,0,can:5\nb,200,10,200,0,can:5\n"
+    + "c,1000,90,1000,0,{lock}:80\nd,1000,90,1000,0,{lock}:80\n"
+}
+
+test "a lock that's spelled two ways exits with 2, and can't hide a miss" {
+  expect run_on(with_long_holds_of("CAN")) == 2
+  expect Stdout.out == ""
+  expect Log.lines == ["priorities: line 4: the locks CAN and can differ only in letter case"]
+  expect run_on(with_long_holds_of("can")) == 1
+}
+
+test "a lock's name may have capitals" {
+  expect run_on(with_long_holds_of("CAN2")) == 0
+  expect Stdout.out == """
+    Old ranking: shortest period first (times in microseconds)
+    priority  task  period  execution  jitter  deadline  bound  simulated  blocking  blocker
+           1  a        100         10       0        50     15         15         5  b (can)
+           2  b        200         10       0       200     20         20         0  -
+           3  c       1000         90       0      1000    200        200        80  d (CAN2)
+           4  d       1000         90       0      1000    230        230         0  -
+    Ceilings: can 1, CAN2 3
+    Margin: +200.0% on every execution time, limited by d
+    Timeline: 5 us per column, simulated until 230, with b holding can
+       |0        |50       |100      |150      |200
+    a  .##.................##..................##....
+    b  #..#......................................##..
+    c  ....################..##......................
+    d  ........................################....##
+
+    New ranking: Audsley's algorithm
+    priority  task  period  execution  jitter  deadline  bound  simulated  blocking  blocker
+           1  a        100         10       0        50     15         15         5  b (can)
+           2  b        200         10       0       200     20         20         0  -
+           3  c       1000         90       0      1000    200        200        80  d (CAN2)
+           4  d       1000         90       0      1000    230        230         0  -
+    Ceilings: can 1, CAN2 3
+    Margin: +200.0% on every execution time, limited by d
+    Timeline: 5 us per column, simulated until 230, with b holding can
+       |0        |50       |100      |150      |200
+    a  .##.................##..................##....
+    b  #..#......................................##..
+    c  ....################..##......................
+    d  ........................################....##
+
+    # running   + running part of the time   ! running past its deadline
+
+    ACCEPTED: the new ranking meets every deadline, and the simulation agrees.
+
+    """
+}
