@@ -1,7 +1,7 @@
 // Reads a task set from CSV.
 import csv
 import unicode
-import ./model { Hold, Micros, PositiveMicros, Task }
+import ./model { Hold, Micros, PositiveMicros, Task, is_used }
 
 // These are required and only `locks` may be added, since a time that was misspelled or isn't in
 // the model would otherwise be left out, and the set could pass without it.
@@ -53,12 +53,27 @@ spec fn have_distinct_names(tasks: [Task]) -> Bool {
   }
 }
 
+spec fn spell_each_lock_one_way(tasks: [Task]) -> Bool {
+  every one: Text {
+    every other: Text {
+      if is_used(one, tasks)
+          and is_used(other, tasks)
+          and one.lower_ascii() == other.lower_ascii() {
+        one == other
+      }
+    }
+  }
+}
+
 pub fn parse(bytes: [u8]) -> List<Task> {
   claim terminates
   claim if succeeds { result.size > 0 }
 
   // The report only has names to tell the tasks apart.
   claim if succeeds { have_distinct_names(result) }
+
+  // A second spelling would count as another lock, and its holds would block too few tasks.
+  claim if succeeds { spell_each_lock_one_way(result) }
 
   text = bytes.utf8() else fail Problem.not_utf8
   trimmed = csv.repair(text, ',', csv.Leniency { trim_around_quotes: true })
