@@ -105,8 +105,10 @@ The optional `locks` column lists the locks that a task takes, as in examples/br
 
 A cell is empty, or has entries between spaces. Each gives a lock and its *hold*: the longest that
 the task keeps it at a time, from 1 us up to the execution time, which it's part of. A lock's name
-has only ASCII letters, digits and underscores, and case matters. A file is refused if a lock is
-twice in one cell, or if only one task uses it, since it's probably misspelled.
+has only ASCII letters, digits and underscores. A file is refused if a lock is twice in one cell. It's
+also refused if only one task uses a lock, or if two locks' names differ only in letter case, since
+those are probably misspelled. Any other misspelling that two tasks share goes unnoticed. It counts
+as another lock, and can hide a miss.
 
 Holds may nest, so their sum may exceed the execution time, and an outer hold includes the inner
 ones. They're assumed not to overlap in any other way. If a task takes a second lock and then
@@ -185,6 +187,7 @@ Thanks to those checks, these are proved whatever the C module answers:
 
 - The new ranking, or the closest, gives each task exactly one priority, which no other has. No two
   tasks have the same name.
+- Tasks with two locks whose names differ only in letter case never get a report.
 - No two rows of a table have the same priority number. A table that's numbered from a range stays
   within it, and follows the formula. A lock's ceiling has its highest user's number in that table.
 - A range is refused as too narrow just when it has fewer numbers than there are tasks. It has no

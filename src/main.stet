@@ -63,6 +63,7 @@ fn run(options: Options) -> u8 {
       or io.Reader.read_all failed _
       or task_file.parse failed _
       or (last task_file.parse returned tasks and not has_room(options.priorities, tasks.size)))
+  claim if result == 2 { io.printed() == "".bytes }
   claim (result == 4) == (io.write_stdout failed _)
   claim if result != 2 and result != 4 {
     last Plan.of returned plan

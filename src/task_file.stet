@@ -21,6 +21,7 @@ pub type Problem =
   | bad_hold(line: Size, lock: Text, execution: PositiveMicros)
   | repeated_lock(line: Size, lock: Text)
   | unshared_lock(line: Size, lock: Text)
+  | respelled_lock(line: Size, lock: Text, earlier: Text)
 
 pub fn Problem.message(self) -> Text {
   match self {
@@ -42,6 +43,8 @@ pub fn Problem.message(self) -> Text {
     :repeated_lock(line, lock) => "line {line}: the lock {lock} is given twice"
     :unshared_lock(line, lock) =>
       "line {line}: no other task uses the lock {lock}, so it may be misspelled"
+    :respelled_lock(line, lock, earlier) =>
+      "line {line}: the locks {lock} and {earlier} differ only in letter case"
   }
 }
 
@@ -53,14 +56,14 @@ spec fn have_distinct_names(tasks: [Task]) -> Bool {
   }
 }
 
+spec fn differ_only_in_case(one: Str, other: Str) -> Bool {
+  one != other and one.lower_ascii() == other.lower_ascii()
+}
+
 spec fn spell_each_lock_one_way(tasks: [Task]) -> Bool {
   every one: Text {
     every other: Text {
-      if is_used(one, tasks)
-          and is_used(other, tasks)
-          and one.lower_ascii() == other.lower_ascii() {
-        one == other
-      }
+      if is_used(one, tasks) and is_used(other, tasks) { not differ_only_in_case(one, other) }
     }
   }
 }
@@ -85,6 +88,9 @@ pub fn parse(bytes: [u8]) -> List<Task> {
   while (reader.next() catch e { fail Problem.not_csv(e) }) {
     invariant have_distinct_names(tasks)
       and every task in tasks { names.has(appearance(task.name)) }
+    invariant every task in tasks {
+      every hold in task.holds { lines_using.has(hold.lock) }
+    }
 
     task = read_task(reader)
     if not names.add(appearance(task.name)) { fail Problem.repeated_name(reader.line, task.name) }
@@ -97,7 +103,27 @@ pub fn parse(bytes: [u8]) -> List<Task> {
     if lines is [only] { fail Problem.unshared_lock(only, lock) }
   }
 
+  check_spellings(lines_using)
   tasks
+}
+
+// The locks are in the order of their first uses, so the earliest second spelling is reported.
+fn check_spellings(lines_using: Map<Text, List<Size>>) {
+  claim if succeeds {
+    every one, _ in lines_using {
+      every other, _ in lines_using { not differ_only_in_case(one, other) }
+    }
+  }
+
+  var spellings = Map<Text, Text>()
+  for lock, lines in lines_using {
+    invariant every seen, _ in lines_using {
+      _rest.has(seen) or spellings.get(seen.lower_ascii()) == seen
+    }
+
+    earlier = spellings.get_or_insert(lock.lower_ascii(), lock)
+    if earlier != lock { fail Problem.respelled_lock(lines[0], lock, earlier) }
+  }
 }
 
 fn open(text: Str) -> csv.Reader {

@@ -148,9 +148,18 @@ test "a lock can't be in a cell twice, even with the same hold" {
   expect parse_locks("bus:1 Log_2:1 bus:{each(1, 2)}") fails :repeated_lock(3, "bus")
 }
 
-test "the first lock that only one task uses is named, and letter case tells locks apart" {
+test "the first lock that only one task uses is named, even if it has another spelling" {
   expect parse_locks("bus:1 Log_2:1 extra:1") fails :unshared_lock(3, "extra")
   expect parse_locks("BUS:1 Log_2:1") fails :unshared_lock(2, "bus")
+}
+
+test "the first second spelling of a lock is named, even in one cell" {
+  expect parse_locks(
+    "bus:1 Log_2:1\nc,10,1,10,0,LOG_2:1 Bus:1\nd,10,1,10,0,Bus:1 LOG_2:1"
+  ) fails :respelled_lock(4, "LOG_2", "Log_2")
+  expect parse(
+    "{locks_header}a,10,1,10,0,BUS:1 bus:1\nb,10,1,10,0,bus:1 BUS:1\n"
+  ) fails :respelled_lock(2, "bus", "BUS")
 }
 
 expect parse("{header}a,10,1,11,0") fails :deadline_after_period(2)
