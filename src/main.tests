@@ -391,6 +391,7 @@ test "the braking example with locks is accepted with less margin" {
     abs_control,5000,900,5000,250,wheel_data:60
     brake_request,10000,400,6000,4600,can_tx:50
     diagnostics,20000,1200,20000,0,can_tx:300 wheel_data:40
+
     """
   expect run_on(file) == 0
   expect Stdout.out == """
@@ -443,6 +444,7 @@ test "a long hold by a task that's been placed leaves no ranking" {
     abs_control,5000,900,5000,250,
     brake_request,10000,400,6000,4600,can_tx:50
     diagnostics,20000,1200,20000,0,can_tx:850
+
     """
   expect run_on(file, ["--span", "2400", "tasks.csv"]) == 1
   expect Stdout.out == """
@@ -497,6 +499,7 @@ test "equal holds go to the highest task and its first entry, and ceilings are i
     "b:1  a:2 Z:1",mid,20,2,9,0
      Z:1 b:4 a:4 ,log,40,4,40,0
     a:4,bg,60,5,60,0
+
     """
   expect run_on(file) == 0
   expect Stdout.out == """
@@ -543,6 +546,7 @@ test "a hold that's the whole execution blocks an overloaded processor" {
     pump,10,6,10,0,bus:1
     valve,12,5,12,0,
     log,30,7,30,0,bus:7
+
     """
   expect run_on(file) == 1
   expect Stdout.out == """

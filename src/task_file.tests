@@ -25,7 +25,7 @@ test "a stray quote can't swallow a task" {
 }
 
 test "the header may have the same spaces as any other row" {
-  text = "{header}a,10,1,10,0".replace(",", ",{each(" ", "\t", "\u{a0}", "\u{3000}")}")
+  text = "{header}a,10,1,10,0\n".replace(",", ",{each(" ", "\t", "\u{a0}", "\u{3000}")}")
   expect parse(text) == [task("a", 10, 1)]
 }
 
@@ -43,11 +43,11 @@ test "a column that's given twice is refused" {
 }
 
 test "an execution time or a jitter beyond the deadline is left for the analysis" {
-  expect parse("{header}a,10,30,5,20") == [task("a", 10, 30, deadline: 5, jitter: 20)]
+  expect parse("{header}a,10,30,5,20\n") == [task("a", 10, 30, deadline: 5, jitter: 20)]
 }
 
 test "a time is a whole number that fits the C module" {
-  expect parse("{header}a,{longest},{longest},{longest},{longest}")
+  expect parse("{header}a,{longest},{longest},{longest},{longest}\n")
     == [task("a", longest, longest, jitter: longest)]
   bad = each("", "-1", "1.5", "2ms", "4294967296", "99999999999999999999")
   expect parse("{header}a,10,1,10,{bad}") fails :bad_time(2, "jitter_us", 0)
@@ -112,7 +112,7 @@ test "holds keep their order, may each be the whole execution, and have any spac
 }
 
 test "a locks cell may be empty" {
-  expect parse("{locks_header}a,10,1,10,0,{each("", " ", "\"\"")}") == [task("a", 10, 1)]
+  expect parse("{locks_header}a,10,1,10,0,{each("", " ", "\"\"")}\n") == [task("a", 10, 1)]
 }
 
 test "the locks column doesn't stand in for another, and can't be misspelled or repeated" {
