@@ -980,3 +980,65 @@ test "a lock's name may have capitals" {
 
     """
 }
+
+const cut_short = "priorities: the last line doesn't end in LF or CRLF, so the file may have been "
+  + "cut short. If it's whole, end that line"
+
+test "a file that's cut short exits with 2, and can't hide a miss" {
+  file =
+    "name,period_us,execution_us,deadline_us,jitter_us\na,1000,200,1000,0\nb,10000,400,5000,470"
+  expect run_on(file) == 2
+  expect Stdout.out == "" and Log.lines == [cut_short]
+  expect run_on("{file}0\n") == 1
+}
+
+test "standard input that's cut short exits with 2" with Stdin = FakeStdin.new("") {
+  Stdin.input = copy with_long_holds_of("can").trim_suffix("0\n").bytes
+  expect run_on("", ["-"]) == 2
+  expect Stdout.out == "" and Log.lines == [cut_short]
+}
+
+test "a mistake is reported first, then a cut, then a second spelling, then a narrow range" {
+  (file, message) = each(
+    (with_long_holds_of("CAN") + "e,10,1,10,0,bus:1", "no other task uses the lock bus"),
+    (with_long_holds_of("CAN") + "e,10,1,10,0,", "cut short"),
+    (with_long_holds_of("CAN"), "letter case"),
+    (with_long_holds_of("can"), "too narrow"),
+  )
+  expect run_on(file, ["--priorities", "1:2", "tasks.csv"]) == 2
+  expect Log.lines is [line] and line.contains(message)
+}
+
+test "a file may end in CRLF, and with a blank line" {
+  tasks = [task("a", 1000, 200), task("b", 10000, 400, deadline: 5000, jitter: 4700)]
+  expect run_on(to_csv(tasks).replace("\n", "\r\n") + "\r\n") == 1
+  expect Stdout.out == """
+    Old ranking: shortest period first (times in microseconds)
+    priority  task  period  execution  jitter  deadline  bound  simulated
+           1  a       1000        200       0      1000    200        200
+           2  b      10000        400    4700      5000   MISS       5300
+    Margin: -50.0% on every execution time, limited by b
+    Timeline: 10 us per column, simulated until 600
+       |0        |100      |200      |300      |400      |500
+    a  ####################........................................
+    b  ....................##########!!!!!!!!!!!!!!!!!!!!!!!!!!!!!!
+
+    New ranking: Audsley's algorithm
+    None. Whichever of these ranks lowest can miss its deadline: b
+
+    Closest ranking: largest margin, but it misses as given
+    priority  task  period  execution  jitter  deadline  bound  simulated
+           1  b      10000        400    4700      5000   MISS       5100
+           2  a       1000        200       0      1000    600        600
+    Margin: -25.0% on every execution time, limited by b
+    Timeline: 10 us per column, simulated until 600
+       |0        |100      |200      |300      |400      |500
+    b  ##############################!!!!!!!!!!....................
+    a  ........................................####################
+
+    # running   + running part of the time   ! running past its deadline
+
+    NO RANKING: no order of priorities meets every deadline.
+
+    """
+}
