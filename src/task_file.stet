@@ -72,6 +72,9 @@ pub fn parse(bytes: [u8]) -> List<Task> {
   claim terminates
   claim if succeeds { result.size > 0 }
 
+  // A last line with no end may have lost some of its digits or locks.
+  claim if succeeds { bytes.last() == '\n' }
+
   // The report only has names to tell the tasks apart.
   claim if succeeds { have_distinct_names(result) }
 

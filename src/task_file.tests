@@ -190,3 +190,15 @@ test "a damaged file is read or refused, without a panic" (position: u16, byte: 
   if byte is some(damage) { bytes[at] = damage } else { bytes.truncate(at) }
   _ = parse(bytes) catch problem { expect not problem.message().is_empty() }
 }
+
+test "wherever a file is cut, it's refused or has only lost whole rows" (seed: u32) {
+  text = each(
+    to_csv(with_locks(small_set(seed), seed)),
+    "{locks_header}a,90,20,90,0,x:1\nb,90,20,90,0,\"x:12\ny:13\"\nc,90,20,90,0,\"y:14\nx:15\"\n",
+  ).replace("\n", each("\n", "\r\n"))
+  tasks = parse(text)
+  for size in 0..text.size {
+    kept = parse(text[..size]) catch _ { continue }
+    expect kept == tasks[..kept.size]
+  }
+}
