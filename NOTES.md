@@ -23,6 +23,7 @@
 10. A lock's ceiling shows the same number as its highest user does in that table.
 11. `--priorities` changes no order of tasks, and no bound, margin or timeline.
 12. A file with two locks whose names differ only in letter case never gets a report.
+13. A file that's cut off in the middle of a line never gets a report.
 
 ## Other rules
 - The old ranking leaves tasks with equal periods in the file's order.
@@ -39,8 +40,9 @@
   plain spaces and tabs may be outside its quotes. A file with no tasks is refused.
 - Any kind of space may separate the entries of a `locks` cell. If several locks have only one user,
   the first in the file is named, and only once every row has been read without a mistake.
-- Any other mistake in a file is reported before a lock's second spelling, even that only one task
-  uses that spelling. If a row has several lines, a message about its locks gives the first.
+- A last line with no end is reported before a lock's second spelling. Any other mistake in the file
+  comes before both, even that only one task uses that spelling.
+- If a row has several lines, a message about its locks gives the first.
 - A task that's waiting is let in between two holds that are apart, so only one of them blocks it.
 - The numbers in `--priorities` may have leading zeros. They may be equal, which leaves room for one
   task. A mistake in the file is reported before a range that's too narrow.

@@ -23,6 +23,9 @@ The file (or `-` for standard input) has these five columns, in whole microsecon
     brake_request,10000,400,6000,4600
     diagnostics,20000,1200,20000,0
 
+The last line has to end in LF or CRLF, or the file is refused, since it may have been cut short. The
+loss of whole rows goes unnoticed.
+
 One processor always runs the ready task of highest priority, which is 1 unless you give
 [your own range](#your-kernels-numbers). A job is ready once its input arrives, up to `jitter_us`
 into its period. Deadlines and responses count from the start of the period, and a deadline can't be
@@ -187,7 +190,8 @@ Thanks to those checks, these are proved whatever the C module answers:
 
 - The new ranking, or the closest, gives each task exactly one priority, which no other has. No two
   tasks have the same name.
-- Tasks with two locks whose names differ only in letter case never get a report.
+- A file whose last line has no end never gets a report. Nor do tasks with two locks whose names
+  differ only in letter case.
 - No two rows of a table have the same priority number. A table that's numbered from a range stays
   within it, and follows the formula. A lock's ceiling has its highest user's number in that table.
 - A range is refused as too narrow just when it has fewer numbers than there are tasks. It has no

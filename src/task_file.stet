@@ -21,6 +21,7 @@ pub type Problem =
   | bad_hold(line: Size, lock: Text, execution: PositiveMicros)
   | repeated_lock(line: Size, lock: Text)
   | unshared_lock(line: Size, lock: Text)
+  | cut_short
   | respelled_lock(line: Size, lock: Text, earlier: Text)
 
 pub fn Problem.message(self) -> Text {
@@ -43,6 +44,8 @@ pub fn Problem.message(self) -> Text {
     :repeated_lock(line, lock) => "line {line}: the lock {lock} is given twice"
     :unshared_lock(line, lock) =>
       "line {line}: no other task uses the lock {lock}, so it may be misspelled"
+    :cut_short => "the last line doesn't end in LF or CRLF, so the file may have been cut short. "
+      + "If it's whole, end that line"
     :respelled_lock(line, lock, earlier) =>
       "line {line}: the locks {lock} and {earlier} differ only in letter case"
   }
@@ -106,6 +109,7 @@ pub fn parse(bytes: [u8]) -> List<Task> {
     if lines is [only] { fail Problem.unshared_lock(only, lock) }
   }
 
+  if bytes.last() != '\n' { fail Problem.cut_short }
   check_spellings(lines_using)
   tasks
 }

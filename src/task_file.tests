@@ -162,6 +162,13 @@ test "the first second spelling of a lock is named, even in one cell" {
   ) fails :respelled_lock(2, "bus", "BUS")
 }
 
+test "half of a CRLF is a mistake in the CSV, even on a blank line" {
+  expect parse("{header}a,10,1,10,0{each("\r", "\r\n\r")}") fails :not_csv(csv.ParseError {
+    kind: :bare_cr,
+    ..,
+  })
+}
+
 expect parse("{header}a,10,1,11,0") fails :deadline_after_period(2)
 expect parse("{header}a,10,1") fails :not_csv(_)
 expect parse(header) fails :no_tasks
