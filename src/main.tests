@@ -1042,3 +1042,25 @@ test "a file may end in CRLF, and with a blank line" {
 
     """
 }
+
+test "an option that's given twice exits with 2, even with the same value" {
+  (option, first, second) = each(
+    ("--priorities", "40:10", "1:5"),
+    ("--priorities", "junk", "40:10"),
+    ("--priorities", "40:10", "40:10"),
+    ("--span", "1200", "5"),
+    ("--span", "junk", "1200"),
+    ("--span", "1200", "1200"),
+  )
+  command = each(
+    "{option} {first} {option} {second} tasks.csv",
+    "{option}={first} tasks.csv {option} {second}",
+  )
+  expect run_on(to_csv(late_input()), command.words().list()) == 2
+  expect Stdout.out == "" and Log.lines == ["priorities: {option} was given twice (see --help)"]
+}
+
+test "a second file doesn't replace the first" {
+  expect run_on(to_csv(late_input()), [each("tasks.csv", "other.csv", "-"), "tasks.csv"]) == 2
+  expect Stdout.out == ""
+}
