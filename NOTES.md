@@ -24,6 +24,7 @@
 11. `--priorities` changes no order of tasks, and no bound, margin or timeline.
 12. A file with two locks whose names differ only in letter case never gets a report.
 13. A file that's cut off in the middle of a line never gets a report.
+14. No value on the command line is silently overridden by another.
 
 ## Other rules
 - The old ranking leaves tasks with equal periods in the file's order.

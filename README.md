@@ -80,7 +80,7 @@ rounding up to a microsecond, and the command accepts this ranking.
 |-|-|
 | 0 | The new ranking is accepted. |
 | 1 | No ranking meets every deadline. |
-| 2 | The file or the command line is wrong, or `--priorities` has too few numbers for the tasks. |
+| 2 | The file or the command line is wrong, an option is given twice, or `--priorities` has too few numbers for the tasks. |
 | 3 | The result is rejected, because an answer from the C module failed a cross-check. |
 | 4 | The report couldn't be written. |
 

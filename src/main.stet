@@ -136,6 +136,6 @@ fn main() -> u8 {
 
   claim cli.read<Options> failed _ or (last run returned code and result == code)
 
-  options = cli.read<Options>("priorities") catch e { return cli.report(e) }
+  options = cli.read<Options>("priorities", reject_repeats: true) catch e { return cli.report(e) }
   run(options)
 }
