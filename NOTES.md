@@ -1,18 +1,17 @@
 # Notes
 
 ## Open questions
-- What should `--priorities` do when its range has fewer numbers than there are tasks, as `3:1` has
-  for five? The ticket's formula would give some tasks the same number (3, 3, 2, 2, 1), against rule
-  1. The bounds assume that a higher task preempts a lower one, so a kernel that was given those
-  numbers could miss a deadline in an accepted ranking. So such a run is refused, with exit code 2.
+None.
 
 ## Rules that must always hold
-1. Every task gets a priority, and no two tasks get the same one, with or without `--priorities`.
+1. Every task gets a priority, and no two tasks get the same one, with or without `--priorities`. So
+   a range with fewer numbers than there are tasks is refused.
 2. If a ranking is accepted, every task meets its deadline in the model, however late within its
    jitter each input arrives, and wherever in their jobs the tasks take their locks.
 3. A task set that passed with the old ranking still passes, with blocking counted in both.
 4. If a simulated response is longer than its calculated bound, the result is rejected, whether or
-   not the task is blocked.
+   not the task is blocked. Every ranking is simulated without the C module, as given and at its
+   margin, however long that takes.
 5. If every execution time and hold grows by the reported margin, every deadline is still met.
 6. Unless the result is rejected, no order of priorities has a larger margin than the new ranking,
    or than the closest, which is shown when none passes. Blocking counts in every order.
