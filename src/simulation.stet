@@ -24,6 +24,17 @@ pub data Run {
 // A task's oldest unfinished job. From time 0 on, it's ready once its period has started.
 data Job { period_start: Int, left: Int }
 
+// A run that's under way.
+data Processor {
+  now: Micros = 0,
+  // If it's never idle, the longest deadline is enough for every first job to have finished or
+  // missed.
+  horizon: Micros,
+  jobs: List<Job>,
+  worst: List<Response>,  // Of the jobs that have finished.
+  hold_left: Micros = 0,
+}
+
 spec fn Response.is_reached(self, task: Task, higher: [Task], blocking: Int) -> Bool {
   @micros > task.deadline or (@is_finished and is_in_time(task, higher, blocking, @micros))
 }
@@ -34,14 +45,16 @@ pub spec fn Response.is_worst(self, task: Task, higher: [Task], blocking: Int) -
   is_within_every_bound(task, higher, blocking, @micros) and @is_reached(task, higher, blocking)
 }
 
-// Runs until the processor is first idle, since no work carries over from there. If it's never
-// idle, the longest deadline is enough for every first job to have finished or missed.
+// Runs until the processor is first idle, since no work carries over from there.
 pub inline fn run(ranking: [Task], blocker: Blocker?, on_slice: fn(Slice)) -> Run {
-  run_for_top(ranking, ranking.size, blocker, on_slice)
+  var processor = Processor(ranking, ranking.size)
+  processor.hold_left = wait_for(blocker)
+  processor.play(ranking, ranking.size, blocker, on_slice)
+  Run { end: processor.now, worst: List.filled_by(ranking.size, at => processor.longest(at)) }
 }
 
-// Takes each task's response from a run with its own blocker. If there are fewer blockers than
-// tasks, the lower tasks only take part as holders.
+// Takes each task's response from a run with its own blocker, and the end from the last of those.
+// If there are fewer blockers than tasks, the lower tasks only take part as holders.
 pub fn run_each(ranking: [Task], blockers: [Blocker?]) -> Run {
   proved require blockers.size <= ranking.size and can_all_block(blockers, ranking)
   claim terminates
@@ -50,130 +63,76 @@ pub fn run_each(ranking: [Task], blockers: [Blocker?]) -> Run {
     result.worst[at].is_worst(ranking[at], ranking[..at], wait_for(blockers[at]))
   }
 
-  // A hold only reorders the work, so this run's end is every run's.
-  var outcome = run(ranking[..blockers.size], none, _ => {})
-
-  // Neighbors often have the same blocker, and then the run for the lowest does for them all.
-  var played: Blocker? = none, responses = List<Response>()
-  for at, blocker in reverse blockers {
-    // The tasks from `at` down have their own runs' responses, and the rest still have the first's.
-    invariant outcome.worst.size == blockers.size and every other in 0..blockers.size {
-      blocking = if other < at { 0 } else { wait_for(blockers[other]) }
-      outcome.worst[other].is_worst(ranking[other], ranking[..other], blocking)
+  var unblocked = Processor(ranking, blockers.size)
+  var own = copy unblocked, worst = List<Response>()
+  for at, blocker in blockers {
+    // A task can't start until the hold is over and those above it have caught up, whichever comes
+    // first. So the hold is played second, and all the runs share what comes before it. A neighbor
+    // with the same blocker just carries the run on.
+    if at == 0 or blocker != blockers[at - 1] {
+      unblocked.play(ranking, at, none, _ => {})
+      own = Processor { ..unblocked, hold_left: wait_for(blocker) }
     }
 
-    invariant if played is some(held) {
-      at <= responses.size <= ranking.size and every other in held.ceiling..at {
-        responses[other].is_worst(ranking[other], ranking[..other], held.micros)
-      }
-    }
-
-    if blocker is none { continue }
-    if blocker != played {
-      responses = run_for_top(ranking, at + 1, blocker, _ => {}).worst
-      played = blocker
-    }
-
-    outcome.worst[at] = responses[at]
+    own.play(ranking, at + 1, blocker, _ => {})
+    worst.push(own.longest(at))
   }
 
-  outcome
+  Run { end: own.now, worst }
 }
 
-// Stops as soon as none of the `count` highest tasks is ready. They've had their longest responses
+// Only the `timed` highest tasks decide how long it may run.
+fn Processor.new(ranking: [Task], timed: Size) -> Processor {
+  Processor {
+    horizon: ranking[..timed].map(task => task.deadline).max() else 0,
+    jobs: ranking.map(task => Job { period_start: -task.jitter, left: task.execution }),
+    worst: ranking.map(_ => Response { micros: 0, is_finished: false }),
+  }
+}
+
+// Pauses as soon as none of the `count` highest tasks is ready. They've had their longest responses
 // by then, and the rest of the run can be far longer. This is inline so that a run with no blocker
 // pays nothing for locks in its loop.
-inline fn run_for_top(ranking: [Task], count: Size, blocker: Blocker?, on_slice: fn(Slice)) -> Run {
-  require count <= ranking.size
-  require if blocker is some(held) {
-    held.holder < ranking.size and held.micros <= ranking[held.holder].execution
-  }
-
-  claim terminates
-  claim result.worst.size == count
-
-  // The run is the worst case of each task that the blocker blocks, or with none, of every task.
-  spec watch = Watch {
-    first: blocker?.ceiling else 0,
-    end: min(count, blocker?.holder else count),
-    blocking: wait_for(blocker),
-  }
-
-  claim every at in watch.first..watch.end {
-    result.worst[at].is_worst(ranking[at], ranking[..at], watch.blocking)
-  }
-
-  horizon = ranking.map(task => task.deadline).max() else return Run { end: 0, worst: [] }
-  var jobs = ranking.map(task => Job { period_start: -task.jitter, left: task.execution })
-  var worst = ranking.map(_ => Response { micros: 0, is_finished: false }), now = 0
-  var hold_left: Int = wait_for(blocker)
-  proof all_start_waiting(ranking, watch, jobs, worst)
-  proof all_start_on_track(ranking, watch, jobs)
-  while now < horizon {
-    invariant 0 <= hold_left <= watch.blocking and are_valid(ranking, jobs, now)
-    invariant if hold_left > 0 and blocker is some(held) {
-      hold_left <= jobs[held.holder].left and jobs[held.holder].period_start <= 0
-    }
-
-    // Each task is still on its first job, or has shown its worst case.
-    invariant all_waiting_or_reached(ranking, watch, jobs, hold_left, worst, now)
-
-    // No job is going to exceed a bound, and none has so far.
-    invariant all_on_track(ranking, watch, jobs, hold_left, now)
-    invariant every at in watch.first..watch.end {
-      is_within_every_bound(ranking[at], ranking[..at], watch.blocking, worst[at].micros)
-    }
-
-    var position = jobs[..count].find_where(job => job.period_start <= now) else break
-    var rank = position, most = jobs[position].left
+inline fn Processor.play(
+  edit self,
+  ranking: [Task],
+  count: Size,
+  blocker: Blocker?,
+  on_slice: fn(Slice),
+) {
+  while @now < @horizon {
+    now = @now
+    var position = @jobs[..count].find_where(job => job.period_start <= now) else break
+    var rank = position, most = @jobs[position].left
 
     // With the lock, the holder runs as if it were just above the ceiling.
-    if hold_left > 0 and blocker is some(held) and position >= held.ceiling {
+    if @hold_left > 0 and blocker is some(held) and position >= held.ceiling {
       position = held.holder
       rank = held.ceiling
-      most = hold_left
+      most = @hold_left
     }
 
-    var stop = min(now + most, horizon)
-    for at, higher in jobs[..rank] {
-      invariant now < stop <= min(now + most, horizon)
-      invariant every above in 0..at { stop <= jobs[above].period_start }
+    var stop = min(now + most, @horizon)
+    for higher in @jobs[..rank] { stop = min(stop, higher.period_start) }
 
-      stop = min(stop, higher.period_start)
-    }
-
-    spec (earlier, earlier_hold, earlier_worst, from) = (jobs, hold_left, worst, now)
-    proof respond_in_time(ranking, watch, jobs, hold_left, now)
     task = ranking[position]
-    edit job = jobs[position]
+    edit job = @jobs[position]
     on_slice(Slice { position, from: now, to: stop, due: job.period_start + task.deadline })
     job.left -= stop - now
-    if rank != position { hold_left -= stop - now }
-    now = stop
+    if rank != position { @hold_left -= stop - now }
+    @now = stop
     if job.left == 0 {
-      worst[position].keep_longer(job.response(now))
+      @worst[position].keep_longer(job.response(stop))
       job = Job { period_start: job.period_start + task.period, left: task.execution }
     }
-
-    spec step = Step {
-      earlier,
-      later: jobs,
-      earlier_hold,
-      later_hold: hold_left,
-      position,
-      from,
-      to: now,
-    }
-
-    proof all_stay_on_track(ranking, watch, step)
-    proof all_wait_or_reach(ranking, watch, step, earlier_worst, worst)
   }
+}
 
-  proof respond_in_time(ranking, watch, jobs, hold_left, now)
-  for position, job in jobs { worst[position].keep_longer(job.response(now)) }
-
-  worst.truncate(count)
-  Run { end: now, worst }
+// The task's longest response so far, counting the job that it hasn't finished.
+fn Processor.longest(self, at: Size) -> Response {
+  var longest = @worst[at]
+  longest.keep_longer(@jobs[at].response(@now))
+  longest
 }
 
 fn Job.response(self, now: Int) -> Response {

@@ -86,3 +86,23 @@ test "sharing runs and stopping them early changes no response" (seed: u32) {
     expect outcome.worst[position] == whole.worst[position] and outcome.end == whole.end
   }
 }
+
+// The longest response that the plain processor shows by the end of its run.
+fn longest_in(played: plain.Run, row: Task, position: Size) -> Response {
+  done = played.running.count(ran => ran == position)
+  period_start = done / row.execution * row.period - row.jitter
+  least = played.running.size + row.execution - done % row.execution - period_start
+  seen = played.responses[position].max() else 0
+  Response { micros: max(seen, least), is_finished: seen >= least }
+}
+
+test "a missed or unfinished response is that of a run with the hold at time 0" (seed: u32) {
+  slow = [task("slow", 90, 9, jitter: 5), task("slower", 120, 12), task("slowest", 150, 15)]
+  ranking = with_locks(plain.grown(small_set(seed), each(1000, 1500, 2500)) + slow, seed)
+  outcome = run_each(ranking, locks.blockers(ranking))
+  for position, row in ranking {
+    played = plain.own_run(ranking, position, 150)
+    expect outcome.worst[position] == longest_in(played, row, position)
+    expect outcome.end == (played.running.find(none) else 150)
+  }
+}
