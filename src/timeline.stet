@@ -18,11 +18,11 @@ pub fn draw(ranking: [Task], span: PositiveMicros, blocker: Blocker? = none) -> 
   columns = span.ceil_div(step)
 
   // A run can have billions of slices, so it's played again here instead of being kept.
-  var cells = ranking.map(_ => List.filled(columns, Cell {}))
+  var cells = ranking.map(_ => List.filled(columns, Cell {})), column = 0
   run = simulation.run(
     ranking,
     blocker,
-    slice => add_slice(edit cells[slice.position], slice, step),
+    slice => add_slice(edit cells[slice.position], edit column, slice, step),
   )
   shown = min(columns, run.end.ceil_div(step))
 
@@ -48,11 +48,15 @@ fn column_micros(span: PositiveMicros) -> Int {
   }
 }
 
-fn add_slice(edit row: List<Cell>, slice: Slice, step: Int) {
-  for column in slice.from / step..min(slice.to.ceil_div(step), row.size) {
-    to = min(slice.to, (column + 1) * step)
-    row[column].busy += to - max(slice.from, column * step)
+// Each slice starts where the last one ended, which is in `column`. Keeping that saves dividing.
+fn add_slice(edit row: List<Cell>, edit column: Int, slice: Slice, step: Int) {
+  while column < row.size {
+    edge = (column + 1) * step
+    to = min(slice.to, edge)
+    row[column].busy += to - max(slice.from, edge - step)
     if to > slice.due { row[column].is_late = true }
+    if to == edge { column += 1 }
+    if to == slice.to { return }
   }
 }
 
