@@ -5,6 +5,7 @@
 //
 // In a run with a blocker, the holder's first job has just taken the lock at time 0, and keeps it
 // until it has run for the hold. No other lock is taken.
+import ./dispatch { Dispatcher, Job }
 import ./locks { Blocker, can_all_block, wait_for }
 import ./model { Micros, PositiveMicros, Task, is_in_time, is_within_every_bound, workload }
 
@@ -21,9 +22,6 @@ pub data Run {
   worst: List<Response>,  // The longest response of each task in the ranking.
 }
 
-// A task's oldest unfinished job. From time 0 on, it's ready once its period has started.
-data Job { period_start: Int, left: Int }
-
 // A run that's under way.
 data Processor {
   now: Micros = 0,
@@ -31,6 +29,7 @@ data Processor {
   // missed.
   horizon: Micros,
   jobs: List<Job>,
+  dispatcher: Dispatcher,
   worst: List<Response>,  // Of the jobs that have finished.
   hold_left: Micros = 0,
 }
@@ -83,9 +82,11 @@ pub fn run_each(ranking: [Task], blockers: [Blocker?]) -> Run {
 
 // Only the `timed` highest tasks decide how long it may run.
 fn Processor.new(ranking: [Task], timed: Size) -> Processor {
+  jobs = ranking.map(task => Job { period_start: -task.jitter, left: task.execution })
   Processor {
     horizon: ranking[..timed].map(task => task.deadline).max() else 0,
-    jobs: ranking.map(task => Job { period_start: -task.jitter, left: task.execution }),
+    dispatcher: Dispatcher(jobs),
+    jobs,
     worst: ranking.map(_ => Response { micros: 0, is_finished: false }),
   }
 }
@@ -102,7 +103,8 @@ inline fn Processor.play(
 ) {
   while @now < @horizon {
     now = @now
-    var position = @jobs[..count].find_where(job => job.period_start <= now) else break
+    var position = @dispatcher.highest_ready(@jobs, now)
+    if position >= count { break }
     var rank = position, most = @jobs[position].left
 
     // With the lock, the holder runs as if it were just above the ceiling.
@@ -112,9 +114,7 @@ inline fn Processor.play(
       most = @hold_left
     }
 
-    var stop = min(now + most, @horizon)
-    for higher in @jobs[..rank] { stop = min(stop, higher.period_start) }
-
+    stop = min(now + most, min(@dispatcher.preemption, @horizon))
     task = ranking[position]
     edit job = @jobs[position]
     on_slice(Slice { position, from: now, to: stop, due: job.period_start + task.deadline })
@@ -122,7 +122,7 @@ inline fn Processor.play(
     if rank != position { @hold_left -= stop - now }
     @now = stop
     if job.left == 0 {
-      @worst[position].keep_longer(job.response(stop))
+      @worst[position].keep_longer(Response.of(job, stop))
       job = Job { period_start: job.period_start + task.period, left: task.execution }
     }
   }
@@ -131,12 +131,12 @@ inline fn Processor.play(
 // The task's longest response so far, counting the job that it hasn't finished.
 fn Processor.longest(self, at: Size) -> Response {
   var longest = @worst[at]
-  longest.keep_longer(@jobs[at].response(@now))
+  longest.keep_longer(Response.of(@jobs[at], @now))
   longest
 }
 
-fn Job.response(self, now: Int) -> Response {
-  Response { micros: now + @left - @period_start, is_finished: @left == 0 }
+fn Response.of(job: Job, now: Int) -> Response {
+  Response { micros: now + job.left - job.period_start, is_finished: job.left == 0 }
 }
 
 fn Response.keep_longer(edit self, other: Response) {

@@ -1,3 +1,4 @@
+import random
 import ./plain
 import ./samples {
   holding, large_set, late_input, locked_set, longest, small_set, task, with_locks,
@@ -105,4 +106,24 @@ test "a missed or unfinished response is that of a run with the hold at time 0" 
     expect outcome.worst[position] == longest_in(played, row, position)
     expect outcome.end == (played.running.find(none) else 150)
   }
+}
+
+test "with many tasks, a run is still the plain processor's" (seed: u32) {
+  var rng = random.new(seed)
+  tasks = List.filled_by(30 + rng.below(25), at => {
+    task("t{at}", 40 + rng.below(110), 1 + rng.below(3), jitter: rng.below(20))
+  })
+
+  ranking = with_locks(tasks + [task("slow", 150, 15)], seed)
+  blockers = locks.blockers(ranking)
+  position = rng.below(ranking.size)
+  played = plain.own_run(ranking, position, 150)
+  var running = List<Size?>()
+  _ = run(ranking, blockers[position], slice => {
+    for _ in slice.from..slice.to { running.push(slice.position) }
+  })
+
+  expect running == played.running[..played.running.find(none) else 150]
+  expect run_each(ranking, blockers).worst[position]
+    == longest_in(played, ranking[position], position)
 }
