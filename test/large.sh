@@ -102,8 +102,7 @@ awk 'BEGIN {
 check_ranking 'New ranking' 200
 test "$(grep '^Ceilings: ' report | tr , '\n' | wc -l)" = 100
 
-# The slowest kind: the fast tasks overload the processor, and each slow one has its own blocker, so
-# it needs a run of its own that lasts the whole second.
+# The fast tasks overload the processor, and each slow one has its own blocker.
 echo $header,locks > many.csv
 awk 'BEGIN {
   for (i = 0; i < 133; i++) printf "fast%d,1000,8,1000,%d,l%d:1\n", i, i, i % 50
