@@ -1,5 +1,6 @@
 // Finds the highest job that's ready. A simulation asks that billions of times, so this remembers
 // which jobs needn't be looked at yet. That stays true, since a period's start only moves later.
+import ./model { Micros }
 
 // A task's oldest unfinished job. From time 0 on, it's ready once its period has started.
 pub data Job { period_start: Int, left: Int }
@@ -14,17 +15,37 @@ pub type Dispatcher {
   idle_until: List<Int>,
 }
 
+pub spec fn Dispatcher.is_true_of(self, jobs: [Job]) -> Bool {
+  @position <= jobs.size
+    and @idle_until.size == jobs.size / group_size
+    and (every at in 0..@position { @preemption <= jobs[at].period_start })
+    and every at in 0..@idle_until.size * group_size {
+      @idle_until[at / group_size] <= jobs[at].period_start
+    }
+}
+
 pub fn Dispatcher.new(jobs: [Job]) -> Dispatcher {
+  claim result.is_true_of(jobs)
+
   Dispatcher { idle_until: List.filled(jobs.size / group_size, Int.min_value()) }
 }
 
-pub inline fn Dispatcher.highest_ready(edit self, jobs: [Job], now: Int) -> Size {
+// Returns the number of jobs if none is ready.
+pub inline fn Dispatcher.highest_ready(edit self, jobs: [Job], now: Micros) -> Size {
+  proved require @is_true_of(jobs)
+  claim terminates
+  claim @is_true_of(jobs) and result == @position and now < @preemption
+  claim result == jobs.size or jobs[result].period_start <= now
+
   if now >= @preemption {
     @position = 0
     @preemption = Int.max_value()
   }
 
   while @position < jobs.size and jobs[@position].period_start > now {
+    invariant @is_true_of(jobs) and now < @preemption
+    decreases jobs.size - @position
+
     group = @position / group_size
     if group < @idle_until.size and @idle_until[group] > now {
       @preemption = min(@preemption, @idle_until[group])
@@ -42,6 +63,8 @@ pub inline fn Dispatcher.highest_ready(edit self, jobs: [Job], now: Int) -> Size
 }
 
 fn earliest_start(jobs: [Job]) -> Int {
+  claim every job in jobs { result <= job.period_start }
+
   var earliest = Int.max_value()
   for job in jobs { earliest = min(earliest, job.period_start) }
   earliest

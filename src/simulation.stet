@@ -9,7 +9,7 @@ import ./dispatch { Dispatcher, Job }
 import ./locks { Blocker, can_all_block, wait_for }
 import ./model { Micros, PositiveMicros, Task, is_in_time, is_within_every_bound, workload }
 
-part proofs/simulation, proofs/first_jobs
+part proofs/simulation, proofs/first_jobs, proofs/processor
 
 // A stretch of time in which one job ran.
 pub data Slice { position: Size, from: Int, to: Int, due: Int }
@@ -46,9 +46,26 @@ pub spec fn Response.is_worst(self, task: Task, higher: [Task], blocking: Int) -
 
 // Runs until the processor is first idle, since no work carries over from there.
 pub inline fn run(ranking: [Task], blocker: Blocker?, on_slice: fn(Slice)) -> Run {
+  require if blocker is some(held) {
+    held.holder < ranking.size and held.micros <= ranking[held.holder].execution
+  }
+
+  claim terminates
+  claim result.worst.size == ranking.size
+
+  // The run is the worst case of each task that the blocker blocks, or with none, of every task.
+  spec watch = watch_from(blocker?.ceiling else 0, ranking, blocker)
+  claim every at in watch.first..watch.end {
+    result.worst[at].is_worst(ranking[at], ranking[..at], wait_for(blocker))
+  }
+
   var processor = Processor(ranking, ranking.size)
+  prove processor.is_worst_case(ranking, watch, none)
   processor.hold_left = wait_for(blocker)
+  prove processor.is_worst_case(ranking, watch, blocker)
   processor.play(ranking, ranking.size, blocker, on_slice)
+  prove processor.is_worst_case(ranking, watch, blocker)
+  proof has_shown_the_worst(ranking, ranking.size, watch, blocker, processor)
   Run { end: processor.now, worst: List.filled_by(ranking.size, at => processor.longest(at)) }
 }
 
@@ -64,16 +81,40 @@ pub fn run_each(ranking: [Task], blockers: [Blocker?]) -> Run {
 
   var unblocked = Processor(ranking, blockers.size)
   var own = copy unblocked, worst = List<Response>()
+  spec var first = 0  // The highest task that `own` is for.
   for at, blocker in blockers {
+    invariant worst.size == at and every done in 0..at {
+      worst[done].is_worst(ranking[done], ranking[..done], wait_for(blockers[done]))
+    }
+
+    invariant own.horizon == unblocked.horizon
+    invariant every timed in 0..blockers.size { ranking[timed].deadline <= unblocked.horizon }
+    invariant unblocked.can_branch(ranking, at)
+    invariant if at > 0 {
+      own.is_valid(ranking, blockers[at - 1])
+        and own.is_worst_case(
+          ranking,
+          watch_from(first, ranking, blockers[at - 1]),
+          blockers[at - 1],
+        )
+        and (blockers[at - 1]?.ceiling else 0) <= first < at
+    }
+
     // A task can't start until the hold is over and those above it have caught up, whichever comes
     // first. So the hold is played second, and all the runs share what comes before it. A neighbor
     // with the same blocker just carries the run on.
     if at == 0 or blocker != blockers[at - 1] {
       unblocked.play(ranking, at, none, _ => {})
       own = Processor { ..unblocked, hold_left: wait_for(blocker) }
+      spec first = at
+      prove unblocked.can_branch(ranking, at)
+      prove unblocked.is_worst_case(ranking, watch_from(first, ranking, blocker), none)
     }
 
+    spec watch = watch_from(first, ranking, blocker)
+    prove watch.is_played(ranking, at + 1, blocker) and own.is_worst_case(ranking, watch, blocker)
     own.play(ranking, at + 1, blocker, _ => {})
+    proof has_shown_the_worst(ranking, at + 1, watch, blocker, own)
     worst.push(own.longest(at))
   }
 
@@ -82,6 +123,10 @@ pub fn run_each(ranking: [Task], blockers: [Blocker?]) -> Run {
 
 // Only the `timed` highest tasks decide how long it may run.
 fn Processor.new(ranking: [Task], timed: Size) -> Processor {
+  require timed <= ranking.size
+  claim every at in 0..timed { ranking[at].deadline <= result.horizon }
+  claim result.can_branch(ranking, 0) by { can_branch_at_the_start(ranking, result) }
+
   jobs = ranking.map(task => Job { period_start: -task.jitter, left: task.execution })
   Processor {
     horizon: ranking[..timed].map(task => task.deadline).max() else 0,
@@ -101,7 +146,17 @@ inline fn Processor.play(
   blocker: Blocker?,
   on_slice: fn(Slice),
 ) {
+  proved require count <= ranking.size and @is_valid(ranking, blocker)
+  claim terminates
+  claim @is_valid(ranking, blocker)
+    and @has_paused(count)
+    and @continues(old self, ranking, count, blocker)
+
   while @now < @horizon {
+    invariant @is_valid(ranking, blocker) and @continues(old self, ranking, count, blocker)
+    decreases @horizon - @now
+
+    spec earlier = self
     now = @now
     var position = @dispatcher.highest_ready(@jobs, now)
     if position >= count { break }
@@ -125,6 +180,8 @@ inline fn Processor.play(
       @worst[position].keep_longer(Response.of(job, stop))
       job = Job { period_start: job.period_start + task.period, left: task.execution }
     }
+
+    proof step_continues(ranking, count, blocker, earlier, self, position)
   }
 }
 
