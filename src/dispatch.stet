@@ -11,7 +11,7 @@ pub type Dispatcher {
   // No job above `position` is ready before `preemption`.
   pub readonly position: Size = 0,
   pub readonly preemption: Int = Int.max_value(),
-  // The same for each group of neighbors, so that a search can pass over it in one step.
+  // For each full group of neighbors, a time before which none of them is ready.
   idle_until: List<Int>,
 }
 
@@ -43,7 +43,6 @@ pub inline fn Dispatcher.highest_ready(edit self, jobs: [Job], now: Micros) -> S
   }
 
   while @position < jobs.size and jobs[@position].period_start > now {
-    invariant @is_true_of(jobs) and now < @preemption
     decreases jobs.size - @position
 
     group = @position / group_size

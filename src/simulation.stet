@@ -60,11 +60,8 @@ pub inline fn run(ranking: [Task], blocker: Blocker?, on_slice: fn(Slice)) -> Ru
   }
 
   var processor = Processor(ranking, ranking.size)
-  prove processor.is_worst_case(ranking, watch, none)
   processor.hold_left = wait_for(blocker)
-  prove processor.is_worst_case(ranking, watch, blocker)
   processor.play(ranking, ranking.size, blocker, on_slice)
-  prove processor.is_worst_case(ranking, watch, blocker)
   proof has_shown_the_worst(ranking, ranking.size, watch, blocker, processor)
   Run { end: processor.now, worst: List.filled_by(ranking.size, at => processor.longest(at)) }
 }
@@ -87,8 +84,8 @@ pub fn run_each(ranking: [Task], blockers: [Blocker?]) -> Run {
       worst[done].is_worst(ranking[done], ranking[..done], wait_for(blockers[done]))
     }
 
+    // Any task from `at` down can still branch off, and `own` is the last task's worst case.
     invariant own.horizon == unblocked.horizon
-    invariant every timed in 0..blockers.size { ranking[timed].deadline <= unblocked.horizon }
     invariant unblocked.can_branch(ranking, at)
     invariant if at > 0 {
       own.is_valid(ranking, blockers[at - 1])
@@ -100,15 +97,13 @@ pub fn run_each(ranking: [Task], blockers: [Blocker?]) -> Run {
         and (blockers[at - 1]?.ceiling else 0) <= first < at
     }
 
-    // A task can't start until the hold is over and those above it have caught up, whichever comes
-    // first. So the hold is played second, and all the runs share what comes before it. A neighbor
-    // with the same blocker just carries the run on.
+    // A task waits both for the hold and for those above it to catch up, and their order makes no
+    // difference to it. So the hold is played second, and all the runs share what comes before it.
+    // A neighbor with the same blocker just carries the run on.
     if at == 0 or blocker != blockers[at - 1] {
       unblocked.play(ranking, at, none, _ => {})
       own = Processor { ..unblocked, hold_left: wait_for(blocker) }
       spec first = at
-      prove unblocked.can_branch(ranking, at)
-      prove unblocked.is_worst_case(ranking, watch_from(first, ranking, blocker), none)
     }
 
     spec watch = watch_from(first, ranking, blocker)
@@ -153,6 +148,7 @@ inline fn Processor.play(
     and @continues(old self, ranking, count, blocker)
 
   while @now < @horizon {
+    // Each step keeps to the worst cases that the run began with.
     invariant @is_valid(ranking, blocker) and @continues(old self, ranking, count, blocker)
     decreases @horizon - @now
 

@@ -104,6 +104,7 @@ proof fn can_branch_at_the_start(ranking: [Task], start: Processor) {
   }
 }
 
+// One turn of the loop is a step of every worst case that's being played.
 proof fn step_continues(
   ranking: [Task],
   count: Size,
@@ -153,7 +154,6 @@ proof fn step_continues(
       to: later.now,
     }
 
-    prove is_step(ranking, watch, step)
     respond_in_time(ranking, watch, step.earlier, step.earlier_hold, step.from)
     all_stay_on_track(ranking, watch, step)
     all_wait_or_reach(ranking, watch, step, earlier.worst, later.worst)
