@@ -84,16 +84,25 @@ rounding up to a microsecond, and the command accepts this ranking.
 | 3 | The result is rejected, because an answer from the C module failed a cross-check. |
 | 4 | The report couldn't be written. |
 
-A thousand tasks with periods from 10 ms to 10 s take about a second, or a second and a half if no
-ranking passes, but ten thousand can take over two minutes. The simulation plays every job, and may
-look at every task for each, so one very long deadline can be slow too, above all on an overloaded
-processor, where it never stops early. There, adding an hourly task to 100 others took from 2 to 40
-seconds, and adding it to 1,000 took from a minute and a half to over two and a half. The closest
-ranking accounts for up to about half of those times.
+## How long it takes
 
-Two hundred tasks with periods from 1 ms to 1 s and fifty locks take under half a second. The slowest
-such set that was tried took about two, with an overloaded processor and many different blockers,
-each of which needs its own simulation.
+| Set | Time |
+|-|-:|
+| 200 tasks with periods from 1 ms to 1 s, and fifty locks | 0.1 s |
+| 1,000 tasks with periods from 10 ms to 10 s, with or without locks | 1 s |
+| 10,000 such tasks, without locks | 2 min |
+| 43% load, with locks: 190 tasks at 1 ms, and ten hourly ones | 10 s |
+| The same, but with 190 different periods, from 1,000 to 1,189 us | 50 s |
+| Overloaded, with locks: 133 tasks at 1 ms, 67 at 1 s, and one that runs once a minute | 1 s |
+| The same, but that one is hourly | 1 min |
+| Overloaded: 100 tasks from 1 ms to 1 s, and an hourly one | 20 s |
+| Overloaded, with locks: 200 tasks from 1 ms to 1 s, and an hourly one | 1 min |
+| Overloaded: 1,000 tasks from 10 ms to 10 s, and an hourly one | 35 s |
+
+The simulation plays every job, so a very long deadline beside short periods is slow if the processor
+stays busy. An overloaded one always does. A lightly loaded one can too, since each ranking is also
+simulated at its margin. Locks can about double that time, but it hardly matters how many different
+blockers there are, unless their holds are very long.
 
 ## Locks
 
@@ -137,7 +146,8 @@ ceiling can preempt that task. If any task has a lock, each ranking shows what t
   own. It counts in the search too, where the tasks that are already placed can block.
 - **blocker** is that hold's task and lock. Ties go to the highest task, then to its first entry.
 - **simulated** comes from the task's own run, in which its blocker's first job has just taken the
-  lock at time 0, and keeps it until it has run for the hold. No other lock is taken.
+  lock at time 0, and keeps it until it has run for the hold. No other lock is taken. (To save
+  time, the higher tasks catch up before the hold is played, which gives the same response.)
 - **Margin** grows or shrinks the holds with the execution times, each rounded up. So a cut by the
   closest ranking's margin has to cut the holds too.
 - **Timeline** draws the run of the task with the least deadline minus simulated response, or the
@@ -238,11 +248,13 @@ to five tasks, with and without locks:
 The C module is also tested against the simulation on sets of up to 40 tasks with times of up to 32
 bits, at deadlines that are only just met, and on a processor that's exactly full. That it ranks by
 period is tested too. Sets of all these kinds are cut by their closest ranking's margin and planned
-again. A blocked task's run stops once it has caught up, which is tested to change no response.
-Scripts run the built program on thousands of tasks, and on 200 with locks.
+again. The tasks' runs share their start, and each stops once its task has caught up. That this
+changes no response that's past its deadline is only tested. Scripts run the built program on
+thousands of tasks, and on 200 with locks and deadlines of up to an hour.
 
 Reports under random ranges are compared, line by line, with the same reports numbered from 1.
 
-Reading the file's rows, columns, times and locks, reading a range, which names look alike, that a
+Reading the file's rows, columns, times and locks, that a file that's cut anywhere is refused or has
+only lost whole rows, reading a range, refusing a repeated option, which names look alike, that a
 large or a rejected plan is printed whole, which run a timeline draws, and the rest of the report's
 wording have tests of their own.
