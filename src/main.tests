@@ -1,9 +1,11 @@
 // These tests run the real main, and the real C module unless they set its answers.
 import system { FakeDisk, FakeEnv, FakeLog, FakeStdin, FakeStdout }
 import ./legacy { Legacy }
-import ./model { Task }
 import ./plain
-import ./samples { late_input, task, to_csv }
+import ./samples {
+  braking, braking_locks, header, heavy_braking, late_input, locks_header, task, to_csv,
+}
+import ./task_file
 
 with Env = FakeEnv.new(),
   Fs, Disk = FakeDisk.new(),
@@ -87,19 +89,13 @@ test "a mistake in the file exits with 2, and gives its line" {
   expect Stdout.out == "" and Log.lines == ["priorities: line 4: there's already a task named fast"]
 }
 
-// The braking example, with so much work in abs_control that no ranking passes.
-fn heavy_braking() -> List<Task> {
-  [
-    task("wheel_speed", 1000, 200, jitter: 50),
-    task("valve_drive", 2000, 300, jitter: 100),
-    task("abs_control", 5000, 2500, jitter: 250),
-    task("brake_request", 10000, 400, deadline: 6000, jitter: 4600),
-    task("diagnostics", 20000, 1200),
-  ]
+// The file with every execution time and hold scaled, and rounded up.
+fn scaled(file: Str, thousandths: Int) -> Text {
+  to_csv(plain.grown(task_file.parse(file), thousandths))
 }
 
 test "when no ranking passes, the closest one shows how small a cut is enough" {
-  expect run_on(to_csv(heavy_braking())) == 1
+  expect run_on(heavy_braking) == 1
   expect Stdout.out == """
     Old ranking: shortest period first (times in microseconds)
     priority  task           period  execution  jitter  deadline  bound  simulated
@@ -144,7 +140,7 @@ test "when no ranking passes, the closest one shows how small a cut is enough" {
 }
 
 test "after that cut, the closest ranking is accepted" {
-  expect run_on(to_csv(plain.grown(heavy_braking(), 1000 - 11))) == 0
+  expect run_on(scaled(heavy_braking, 1000 - 11)) == 0
   expect Stdout.out == """
     Old ranking: shortest period first (times in microseconds)
     priority  task           period  execution  jitter  deadline  bound  simulated
@@ -186,7 +182,7 @@ test "after that cut, the closest ranking is accepted" {
 }
 
 test "a span applies to the closest ranking's timeline too" {
-  expect run_on(to_csv(heavy_braking()), ["--span", "1200", "tasks.csv"]) == 1
+  expect run_on(heavy_braking, ["--span", "1200", "tasks.csv"]) == 1
   expect Stdout.out == """
     Old ranking: shortest period first (times in microseconds)
     priority  task           period  execution  jitter  deadline  bound  simulated
@@ -384,16 +380,7 @@ test "a wrong bound in the closest ranking exits with 3" {
 }
 
 test "the braking example with locks is accepted with less margin" {
-  file = """
-    name,period_us,execution_us,deadline_us,jitter_us,locks
-    wheel_speed,1000,200,1000,50,wheel_data:20
-    valve_drive,2000,300,2000,100,
-    abs_control,5000,900,5000,250,wheel_data:60
-    brake_request,10000,400,6000,4600,can_tx:50
-    diagnostics,20000,1200,20000,0,can_tx:300 wheel_data:40
-
-    """
-  expect run_on(file) == 0
+  expect run_on(braking_locks) == 0
   expect Stdout.out == """
     Old ranking: shortest period first (times in microseconds)
     priority  task           period  execution  jitter  deadline  bound  simulated  blocking  blocker
@@ -437,15 +424,10 @@ test "the braking example with locks is accepted with less margin" {
 }
 
 test "a long hold by a task that's been placed leaves no ranking" {
-  file = """
-    name,period_us,execution_us,deadline_us,jitter_us,locks
-    wheel_speed,1000,200,1000,50,
-    valve_drive,2000,300,2000,100,
-    abs_control,5000,900,5000,250,
-    brake_request,10000,400,6000,4600,can_tx:50
-    diagnostics,20000,1200,20000,0,can_tx:850
-
-    """
+  file = braking_locks
+    .replace("wheel_data:20", "")
+    .replace("wheel_data:60", "")
+    .replace("can_tx:300 wheel_data:40", "can_tx:850")
   expect run_on(file, ["--span", "2400", "tasks.csv"]) == 1
   expect Stdout.out == """
     Old ranking: shortest period first (times in microseconds)
@@ -541,13 +523,7 @@ test "equal holds go to the highest task and its first entry, and ceilings are i
 }
 
 test "a hold that's the whole execution blocks an overloaded processor" {
-  file = """
-    name,period_us,execution_us,deadline_us,jitter_us,locks
-    pump,10,6,10,0,bus:1
-    valve,12,5,12,0,
-    log,30,7,30,0,bus:7
-
-    """
+  file = "{locks_header}pump,10,6,10,0,bus:1\nvalve,12,5,12,0,\nlog,30,7,30,0,bus:7\n"
   expect run_on(file) == 1
   expect Stdout.out == """
     Old ranking: shortest period first (times in microseconds)
@@ -587,8 +563,7 @@ test "a hold that's the whole execution blocks an overloaded processor" {
 }
 
 test "a locks column that's empty changes nothing in the report" {
-  file =
-    "name,period_us,execution_us,deadline_us,jitter_us,locks\nfast,10,2,10,0,\nslow,30,5,30,0, \n"
+  file = "{locks_header}fast,10,2,10,0,\nslow,30,5,30,0, \n"
   expect run_on(file) == 0
   expect Stdout.out == """
     Old ranking: shortest period first (times in microseconds)
@@ -619,12 +594,7 @@ test "a locks column that's empty changes nothing in the report" {
 }
 
 test "a lock that only one task uses exits with 2, and is named" {
-  file = """
-    name,period_us,execution_us,deadline_us,jitter_us,locks
-    fast,10,2,10,0,can_tx:1
-    mid,20,2,20,0,can_tx:1
-    slow,30,5,30,0,can_TX:5
-    """
+  file = "{locks_header}fast,10,2,10,0,can_tx:1\nmid,20,2,20,0,can_tx:1\nslow,30,5,30,0,can_TX:5\n"
   expect run_on(file) == 2
   expect Stdout.out == ""
   expect Log.lines
@@ -632,11 +602,7 @@ test "a lock that only one task uses exits with 2, and is named" {
 }
 
 test "a hold that's longer than the execution time exits with 2" {
-  file = """
-    name,period_us,execution_us,deadline_us,jitter_us,locks
-    fast,10,2,10,0,bus:2
-    slow,30,5,30,0,bus:6
-    """
+  file = "{locks_header}fast,10,2,10,0,bus:2\nslow,30,5,30,0,bus:6\n"
   expect run_on(file) == 2
   expect Stdout.out == ""
   expect Log.lines == [
@@ -645,11 +611,7 @@ test "a hold that's longer than the execution time exits with 2" {
 }
 
 test "a lock that's twice in a cell exits with 2" {
-  file = """
-    name,period_us,execution_us,deadline_us,jitter_us,locks
-    fast,10,2,10,0,bus:1 bus:2
-    slow,30,5,30,0,bus:5
-    """
+  file = "{locks_header}fast,10,2,10,0,bus:1 bus:2\nslow,30,5,30,0,bus:5\n"
   expect run_on(file) == 2
   expect Stdout.out == ""
   expect Log.lines == ["priorities: line 2: the lock bus is given twice"]
@@ -657,8 +619,8 @@ test "a lock that's twice in a cell exits with 2" {
 
 test "a range with fewer numbers than tasks exits with 2, whether or not a ranking passes" {
   range = each("4:1", "1:4", "7:7")
-  tasks = each(heavy_braking(), plain.grown(heavy_braking(), 500))
-  expect run_on(to_csv(tasks), ["--priorities", range, "tasks.csv"]) == 2
+  file = each(heavy_braking, scaled(heavy_braking, 500))
+  expect run_on(file, ["--priorities", range, "tasks.csv"]) == 2
   expect Stdout.out == ""
   expect Log.lines == [
     "priorities: --priorities {range} is too narrow to give each of 5 tasks a priority of its own",
@@ -681,16 +643,7 @@ test "one number is enough for a lone task" {
 }
 
 test "five tasks are spread from 40 down to 10" {
-  file = """
-    name,period_us,execution_us,deadline_us,jitter_us
-    wheel_speed,1000,200,1000,50
-    valve_drive,2000,300,2000,100
-    abs_control,5000,900,5000,250
-    brake_request,10000,400,6000,4600
-    diagnostics,20000,1200,20000,0
-
-    """
-  expect run_on(file, ["--priorities", "40:10", "tasks.csv"]) == 0
+  expect run_on(braking, ["--priorities", "40:10", "tasks.csv"]) == 0
   expect Stdout.out == """
     Old ranking: shortest period first (times in microseconds)
     priority  task           period  execution  jitter  deadline  bound  simulated
@@ -732,16 +685,7 @@ test "five tasks are spread from 40 down to 10" {
 }
 
 test "ceilings have their highest users' numbers" {
-  file = """
-    name,period_us,execution_us,deadline_us,jitter_us,locks
-    wheel_speed,1000,200,1000,50,wheel_data:20
-    valve_drive,2000,300,2000,100,
-    abs_control,5000,900,5000,250,wheel_data:60
-    brake_request,10000,400,6000,4600,can_tx:50
-    diagnostics,20000,1200,20000,0,can_tx:300 wheel_data:40
-
-    """
-  expect run_on(file, ["--priorities", "255:1", "tasks.csv"]) == 0
+  expect run_on(braking_locks, ["--priorities", "255:1", "tasks.csv"]) == 0
   expect Stdout.out == """
     Old ranking: shortest period first (times in microseconds)
     priority  task           period  execution  jitter  deadline  bound  simulated  blocking  blocker
@@ -785,15 +729,7 @@ test "ceilings have their highest users' numbers" {
 }
 
 test "a range that runs up numbers the closest ranking too" with Stdin = FakeStdin.new("") {
-  file = """
-    name,period_us,execution_us,deadline_us,jitter_us,locks
-    wheel_speed,1000,200,1000,50,wheel_data:20
-    valve_drive,2000,300,2000,100,
-    abs_control,5000,900,5000,250,wheel_data:60
-    brake_request,10000,400,6000,4600,can_tx:50
-    diagnostics,20000,1200,20000,0,can_tx:850 wheel_data:40
-
-    """
+  file = braking_locks.replace("can_tx:300", "can_tx:850")
   Stdin.input = copy file.bytes
   expect run_on("", ["--span", "1200", "--priorities", "8:31", "-"]) == 1
   expect Stdout.out == """
@@ -842,13 +778,7 @@ test "a range that runs up numbers the closest ranking too" with Stdin = FakeStd
 }
 
 test "a range may end at 0" {
-  file = """
-    name,period_us,execution_us,deadline_us,jitter_us
-    pedal,10,2,10,0
-    valve,20,3,12,8
-    log,50,6,50,0
-
-    """
+  file = "{header}pedal,10,2,10,0\nvalve,20,3,12,8\nlog,50,6,50,0\n"
   expect run_on(file, ["--priorities", "2:0", "tasks.csv"]) == 0
   expect Stdout.out == """
     Old ranking: shortest period first (times in microseconds)
@@ -883,11 +813,7 @@ test "a range may end at 0" {
 }
 
 test "a lone task gets the highest number" {
-  file = """
-    name,period_us,execution_us,deadline_us,jitter_us
-    watchdog,100,10,100,0
-
-    """
+  file = "{header}watchdog,100,10,100,0\n"
   expect run_on(file, ["--priorities", "65535:0", "tasks.csv"]) == 0
   expect Stdout.out == """
     Old ranking: shortest period first (times in microseconds)
@@ -925,8 +851,6 @@ test "a range of any other form exits with 2, and names the option" {
     "priorities: --priorities must look like 40:10, with two whole numbers from 0 to 65535 (see --help)",
   ]
 }
-
-const locks_header = "name,period_us,execution_us,deadline_us,jitter_us,locks\n"
 
 // If `lock` is can, its long holds make a miss.
 fn with_long_holds_of(lock: Str) -> Text {
@@ -985,8 +909,7 @@ const cut_short = "priorities: the last line doesn't end in LF or CRLF, so the f
   + "cut short. If it's whole, end that line"
 
 test "a file that's cut short exits with 2, and can't hide a miss" {
-  file =
-    "name,period_us,execution_us,deadline_us,jitter_us\na,1000,200,1000,0\nb,10000,400,5000,470"
+  file = "{header}a,1000,200,1000,0\nb,10000,400,5000,470"
   expect run_on(file) == 2
   expect Stdout.out == "" and Log.lines == [cut_short]
   expect run_on("{file}0\n") == 1
@@ -1000,6 +923,8 @@ test "standard input that's cut short exits with 2" with Stdin = FakeStdin.new("
 
 test "a mistake is reported first, then a cut, then a second spelling, then a narrow range" {
   (file, message) = each(
+    (with_long_holds_of("CAN") + "e,10,1,10,0,bus:2", "the hold of bus must be"),
+    (with_long_holds_of("CAN") + "e,10,1,10,0,bus:1 bus:1", "the lock bus is given twice"),
     (with_long_holds_of("CAN") + "e,10,1,10,0,bus:1", "no other task uses the lock bus"),
     (with_long_holds_of("CAN") + "e,10,1,10,0,", "cut short"),
     (with_long_holds_of("CAN"), "letter case"),

@@ -1,8 +1,18 @@
-// Task sets that the tests share.
+// Task sets and files that the tests share.
 import random
 import ./model { Hold, Micros, PositiveMicros, Task }
 
 pub const longest = 0xffff_ffff
+
+pub const header = "name,period_us,execution_us,deadline_us,jitter_us\n"
+pub const locks_header: Text = header.replace("\n", ",locks\n")
+
+// The files that README.md uses.
+pub const braking: Str = embed "../examples/braking.csv"
+pub const braking_locks: Str = embed "../examples/braking_locks.csv"
+
+// abs_control has so much work here that no ranking passes.
+pub const heavy_braking: Text = braking.replace("abs_control,5000,900,", "abs_control,5000,2500,")
 
 pub fn task(
   name: Str,
@@ -90,8 +100,7 @@ pub fn full_set(seed: u32) -> List<Task> {
 // There's only a locks column if some task has a lock.
 pub fn to_csv(tasks: [Task]) -> Text {
   has_locks = tasks.any(row => not row.holds.is_empty())
-  var text =
-    "name,period_us,execution_us,deadline_us,jitter_us{if has_locks { ",locks" } else { "" }}\n"
+  var text: Text = if has_locks { locks_header } else { header }
   for row in tasks {
     text.add("{row.name},{row.period},{row.execution},{row.deadline},{row.jitter}")
     if has_locks {

@@ -1,7 +1,6 @@
-import ./samples { holding, large_set, longest, small_set, task, to_csv, with_locks }
-
-const header = "name,period_us,execution_us,deadline_us,jitter_us\n"
-const locks_header = "name,period_us,execution_us,deadline_us,jitter_us,locks\n"
+import ./samples {
+  header, holding, large_set, locks_header, longest, small_set, task, to_csv, with_locks,
+}
 
 test "what's written reads back" (seed: u32) {
   tasks = each(small_set(seed), large_set(seed), with_locks(large_set(seed), seed))
