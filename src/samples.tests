@@ -14,6 +14,12 @@ pub const braking_locks: Str = embed "../examples/braking_locks.csv"
 // abs_control has so much work here that no ranking passes.
 pub const heavy_braking: Text = braking.replace("abs_control,5000,900,", "abs_control,5000,2500,")
 
+// If `lock` is can, its long holds make a miss.
+pub fn with_long_holds_of(lock: Str) -> Text {
+  "{locks_header}a,100,10,50,0,can:5\nb,200,10,200,0,can:5\n"
+    + "c,1000,90,1000,0,{lock}:80\nd,1000,90,1000,0,{lock}:80\n"
+}
+
 pub fn task(
   name: Str,
   period: PositiveMicros,
