@@ -257,3 +257,108 @@ test "a locks column that's empty changes nothing in the report" {
 
     """
 }
+
+test "eighteen tasks that overload the processor each wait for their own blocker" {
+  fast = List.filled_by(15, at => {
+    locks = if at == 2 { "a:1" } else if at == 9 { "b:2" } else { "" }
+    "f{at},{40 + 2 * at},2,{40 + 2 * at},{at % 4},{locks}\n"
+  })
+
+  slow = "mid,120,12,110,30,a:3 c:4\nslow,150,14,150,0,b:5\nlog,160,20,100,0,c:9\n"
+  expect run_on(locks_header + fast.join("") + slow, ["--priorities", "0:34", "tasks.csv"]) == 1
+  expect Stdout.out == """
+    Old ranking: shortest period first (times in microseconds)
+    priority  task  period  execution  jitter  deadline  bound  simulated  blocking  blocker
+           0  f0        40          2       0        40      2          2         0  -
+           2  f1        42          2       1        42      5          5         0  -
+           4  f2        44          2       2        44     11         11         3  mid (a)
+           6  f3        46          2       3        46     14         14         3  mid (a)
+           8  f4        48          2       0        48     13         13         3  mid (a)
+          10  f5        50          2       1        50     16         16         3  mid (a)
+          12  f6        52          2       2        52     19         19         3  mid (a)
+          14  f7        54          2       3        54     22         22         3  mid (a)
+          16  f8        56          2       0        56     21         21         3  mid (a)
+          18  f9        58          2       1        58     26         26         5  slow (b)
+          20  f10       60          2       2        60     29         29         5  slow (b)
+          22  f11       62          2       3        62     32         32         5  slow (b)
+          24  f12       64          2       0        64     31         31         5  slow (b)
+          26  f13       66          2       1        66     34         34         5  slow (b)
+          28  f14       68          2       2        68     37         37         5  slow (b)
+          30  mid      120         12      30       110   MISS        113         9  log (c)
+          32  slow     150         14       0       150    147        147         9  log (c)
+          34  log      160         20       0       100   MISS      >=159         0  -
+    Ceilings: a 4, b 18, c 30
+    Margin: -50.0% on every execution time, limited by log
+    Timeline: 5 us per column, simulated until 150
+          |0        |50       |100
+    f0    +.......+.......+.......+.....
+    f1    +.......+.......+........+....
+    f2    ++......++.......+........+...
+    f3    .+.......+.......++........+..
+    f4    .+.......+.........+........++
+    f5    ..+.......+........++........+
+    f6    ..+.......+.........+.........
+    f7    ..++......++.........+........
+    f8    ...+.......+..........+.......
+    f9    ...+.......+...........+......
+    f10   ....+.......+..........+......
+    f11   ....+.......+...........+.....
+    f12   ....++......++...........+....
+    f13   .....+.......+............+...
+    f14   .....+.......+............++..
+    mid   ......##......+...+++++.......
+    slow  ..............+#++....++......
+    log   ........................!!.!!!
+
+    New ranking: Audsley's algorithm
+    None. Whichever of these ranks lowest can miss its deadline: f0, f1, f2, f3, f4, f5, f6, f7, f8, f9, f10, f11, f12, f13, f14, mid, log, slow
+
+    Closest ranking: largest margin, but it misses as given
+    priority  task  period  execution  jitter  deadline  bound  simulated  blocking  blocker
+           0  f0        40          2       0        40      2          2         0  -
+           2  f1        42          2       1        42      5          5         0  -
+           4  f2        44          2       2        44     11         11         3  mid (a)
+           6  f3        46          2       3        46     14         14         3  mid (a)
+           8  f4        48          2       0        48     13         13         3  mid (a)
+          10  f5        50          2       1        50     16         16         3  mid (a)
+          12  f6        52          2       2        52     19         19         3  mid (a)
+          14  f7        54          2       3        54     22         22         3  mid (a)
+          16  f8        56          2       0        56     21         21         3  mid (a)
+          18  f9        58          2       1        58     26         26         5  slow (b)
+          20  f10       60          2       2        60     29         29         5  slow (b)
+          22  f11       62          2       3        62     32         32         5  slow (b)
+          24  f12       64          2       0        64     31         31         5  slow (b)
+          26  f13       66          2       1        66     34         34         5  slow (b)
+          28  f14       68          2       2        68     37         37         5  slow (b)
+          30  mid      120         12      30       110   MISS        113         9  log (c)
+          32  log      160         20       0       100   MISS        149         5  slow (b)
+          34  slow     150         14       0       150   MISS      >=159         0  -
+    Ceilings: a 4, b 18, c 30
+    Margin: -40.0% on every execution time, limited by log
+    Timeline: 5 us per column, simulated until 150, with slow holding b
+          |0        |50       |100
+    f0    +.......+.......+.......+.....
+    f1    +.......+.......+........+....
+    f2    ++......++.......+........+...
+    f3    .+.......+.......++........+..
+    f4    .+.......+.........+........++
+    f5    ..+.......+........++........+
+    f6    ..+.......+.........+.........
+    f7    ..++......++.........+........
+    f8    ...+.......+..........+.......
+    f9    ....+......+...........+......
+    f10   .....+......+..........+......
+    f11   .....+......+...........+.....
+    f12   .....++.....++...........+....
+    f13   ......+......+............+...
+    f14   ......+......+............++..
+    mid   .......#......#+..+++++.......
+    log   ...............+++....!!!!.!!!
+    slow  ...++.........................
+
+    # running   + running part of the time   ! running past its deadline
+
+    NO RANKING: no order of priorities meets every deadline.
+
+    """
+}

@@ -10,6 +10,19 @@ test "a mistake in the file exits with 2, and gives its line" {
   expect Stdout.out == "" and Log.lines == ["priorities: line 4: there's already a task named fast"]
 }
 
+test "a name that's repeated with spaces around it exits with 2" {
+  expect run_on("{header}pedal,100,20,100,0\n pedal ,200,10,200,0\n") == 2
+  expect Stdout.out == ""
+  expect Log.lines == ["priorities: line 3: there's already a task named pedal"]
+}
+
+test "a deadline that's longer than the period exits with 2" {
+  expect run_on("{header}pedal,100,20,100,0\nlog,200,10,201,0\n") == 2
+  expect Stdout.out == ""
+  expect Log.lines
+    == ["priorities: line 3: the analysis doesn't cover a deadline that's longer than the period"]
+}
+
 test "a hold that's longer than the execution time exits with 2" {
   file = "{locks_header}fast,10,2,10,0,bus:2\nslow,30,5,30,0,bus:6\n"
   expect run_on(file) == 2
@@ -62,12 +75,14 @@ test "a mistake is reported first, then a cut, then a second spelling, then a na
     (with_long_holds_of("CAN") + "e,10,1,10,0,bus:2", "the hold of bus must be"),
     (with_long_holds_of("CAN") + "e,10,1,10,0,bus:1 bus:1", "the lock bus is given twice"),
     (with_long_holds_of("CAN") + "e,10,1,10,0,bus:1", "no other task uses the lock bus"),
+    ("{with_long_holds_of("CAN").trim_end()} bus:1", "line 5: no other task uses the lock bus"),
     (with_long_holds_of("CAN") + "e,10,1,10,0,", "cut short"),
+    ("{with_long_holds_of("CAN").trim_end()}", "cut short"),
     (with_long_holds_of("CAN"), "letter case"),
     (with_long_holds_of("can"), "too narrow"),
   )
   expect run_on(file, ["--priorities", "1:2", "tasks.csv"]) == 2
-  expect Log.lines is [line] and line.contains(message)
+  expect Stdout.out == "" and Log.lines is [line] and line.contains(message)
 }
 
 test "a file may end in CRLF, and with a blank line" {
@@ -100,6 +115,38 @@ test "a file may end in CRLF, and with a blank line" {
     # running   + running part of the time   ! running past its deadline
 
     NO RANKING: no order of priorities meets every deadline.
+
+    """
+}
+
+test "a spreadsheet's file may have its columns reordered, padded and quoted" {
+  file = "\u{feff}Jitter_us, Name ,period_us,DEADLINE_US,execution_us\r\n"
+    + "0, \"pedal\" ,100,100,20\r\n\r\n60,yaw_rate, 200 ,100,\"10\"\r\n"
+  expect run_on(file) == 0
+  expect Stdout.out == """
+    Old ranking: shortest period first (times in microseconds)
+    priority  task      period  execution  jitter  deadline  bound  simulated
+           1  pedal        100         20       0       100     20         20
+           2  yaw_rate     200         10      60       100     90         90
+    Margin: +30.0% on every execution time, limited by yaw_rate
+    Timeline: 1 us per column, simulated until 30
+              |0        |10       |20
+    pedal     ####################..........
+    yaw_rate  ....................##########
+
+    New ranking: Audsley's algorithm
+    priority  task      period  execution  jitter  deadline  bound  simulated
+           1  yaw_rate     200         10      60       100     70         70
+           2  pedal        100         20       0       100     30         30
+    Margin: +230.0% on every execution time, limited by pedal
+    Timeline: 1 us per column, simulated until 30
+              |0        |10       |20
+    yaw_rate  ##########....................
+    pedal     ..........####################
+
+    # running   + running part of the time   ! running past its deadline
+
+    ACCEPTED: the new ranking meets every deadline, and the simulation agrees.
 
     """
 }

@@ -1,6 +1,6 @@
 // How much time a timeline covers.
 import ../main { run_on }
-import ../samples { heavy_braking }
+import ../samples { header, heavy_braking, longest }
 
 with main
 
@@ -45,6 +45,65 @@ test "a span applies to the closest ranking's timeline too" {
     # running   + running part of the time   ! running past its deadline
 
     NO RANKING: no order of priorities meets every deadline.
+
+    """
+}
+
+test "a span that's longer than the simulation only makes the columns wider" {
+  expect run_on("{header}echo,10,2,10,25\nlog,60,9,60,0\n", ["--span", "200", "tasks.csv"]) == 1
+  expect Stdout.out == """
+    Old ranking: shortest period first (times in microseconds)
+    priority  task  period  execution  jitter  deadline  bound  simulated
+           1  echo      10          2      25        10   MISS         27
+           2  log       60          9       0        60     19         19
+    Margin: none, since it misses even at -99.9%
+    Timeline: 5 us per column, simulated until 19
+          |0
+    echo  !!.+
+    log   .+#+
+
+    New ranking: Audsley's algorithm
+    None. Whichever of these ranks lowest can miss its deadline: echo
+
+    Closest ranking: largest margin, but it misses as given
+    priority  task  period  execution  jitter  deadline  bound  simulated
+           1  echo      10          2      25        10   MISS         27
+           2  log       60          9       0        60     19         19
+    Margin: none, since it misses even at -99.9%
+    Timeline: 5 us per column, simulated until 19
+          |0
+    echo  !!.+
+    log   .+#+
+
+    # running   + running part of the time   ! running past its deadline
+
+    NO RANKING: no order of priorities meets every deadline.
+
+    """
+}
+
+test "the longest time there can be fits in a timeline" {
+  expect run_on("{header}flash,{longest},{longest},{longest},0\n") == 0
+  expect Stdout.out == """
+    Old ranking: shortest period first (times in microseconds)
+    priority  task       period   execution  jitter    deadline       bound   simulated
+           1  flash  4294967295  4294967295       0  4294967295  4294967295  4294967295
+    Margin: +0.0% on every execution time, limited by flash
+    Timeline: 100000000 us per column, simulated until 4294967295
+           |0        |1000000000         |3000000000
+    flash  ##########################################+
+
+    New ranking: Audsley's algorithm
+    priority  task       period   execution  jitter    deadline       bound   simulated
+           1  flash  4294967295  4294967295       0  4294967295  4294967295  4294967295
+    Margin: +0.0% on every execution time, limited by flash
+    Timeline: 100000000 us per column, simulated until 4294967295
+           |0        |1000000000         |3000000000
+    flash  ##########################################+
+
+    # running   + running part of the time   ! running past its deadline
+
+    ACCEPTED: the new ranking meets every deadline, and the simulation agrees.
 
     """
 }
