@@ -11,6 +11,9 @@ pub data Run {
   responses: List<List<Int>>,  // For each position, the responses of the jobs that finished.
 }
 
+// What ran before the processor was first idle, which is where the program's simulation ends.
+pub fn Run.until_idle(self) -> List<Size?> { @running[..@running.find(none) else @running.size] }
+
 // Runs one microsecond at a time. `lateness` is given a task and the start of one of its periods.
 // `sections_of` is given its position instead, and says where that period's job holds its locks.
 pub fn run(

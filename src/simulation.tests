@@ -6,6 +6,17 @@ import ./samples {
 
 fn finished(micros: Int) -> Response { Response { micros, is_finished: true } }
 
+// Returns a run, and the position that ran in each microsecond of it.
+fn recorded_run(ranking: [Task], blocker: Blocker?) -> (Run, List<Size?>) {
+  var running = List<Size?>()
+  outcome = run(ranking, blocker, slice => {
+    expect slice.from == running.size and slice.from < slice.to
+    for _ in slice.from..slice.to { running.push(slice.position) }
+  })
+
+  (outcome, running)
+}
+
 test "a response counts from the start of the period, and may pass the deadline" {
   expect run(late_input(), none, _ => {}) == Run { end: 7, worst: [finished(3), finished(17)] }
 }
@@ -22,12 +33,7 @@ test "the longest times take only a few steps" {
 
 test "it runs what the plain processor runs, and sees the same responses" (seed: u32) {
   ranking = small_set(seed)
-  var running = List<Size?>()
-  outcome = run(ranking, none, slice => {
-    expect slice.from == running.size and slice.from < slice.to
-    for _ in slice.from..slice.to { running.push(slice.position) }
-  })
-
+  (outcome, running) = recorded_run(ranking, none)
   expect running == plain.worst_case(ranking, outcome.end).running
   much_longer = plain.worst_case(ranking, 400)
   for position, bound in plain.bounds(ranking) {
@@ -62,11 +68,7 @@ test "each task's own run is the plain processor's" (seed: u32) {
   blockers = locks.blockers(ranking)
   outcome = run_each(ranking, blockers)
   for position, blocker in blockers {
-    var running = List<Size?>()
-    _ = run(ranking, blocker, slice => {
-      for _ in slice.from..slice.to { running.push(slice.position) }
-    })
-
+    (_, running) = recorded_run(ranking, blocker)
     expect running == plain.own_run(ranking, position, outcome.end).running
     worst = outcome.worst[position]
     if plain.bounds(ranking)[position] is none {
@@ -118,12 +120,8 @@ test "with many tasks, a run is still the plain processor's" (seed: u32) {
   blockers = locks.blockers(ranking)
   position = rng.below(ranking.size)
   played = plain.own_run(ranking, position, 150)
-  var running = List<Size?>()
-  _ = run(ranking, blockers[position], slice => {
-    for _ in slice.from..slice.to { running.push(slice.position) }
-  })
-
-  expect running == played.running[..played.running.find(none) else 150]
+  (_, running) = recorded_run(ranking, blockers[position])
+  expect running == played.until_idle()
   expect run_each(ranking, blockers).worst[position]
     == longest_in(played, ranking[position], position)
 }

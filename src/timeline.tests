@@ -56,28 +56,16 @@ fn plain_row(row: Task, is_running: [Bool], step: Int) -> Text {
   marks
 }
 
-test "at any width of column, every mark is the plain processor's" (seed: u32) {
+test "every mark is the plain processor's, at any width and with any blocker" (seed: u32) {
   // The last task keeps the simulation going through several of the others' jobs.
-  ranking = small_set(seed) + [task("bg", 200, 40)]
+  tasks = small_set(seed) + [task("bg", 200, 40)]
+  ranking = each(tasks, with_locks(tasks, seed))
   step = each(1, 2, 5, 20)
-  running = plain.worst_case(ranking, min(200, step * most_columns)).running
-  until_idle = running[..running.find(none) else running.size]
-  chart = draw(ranking, step * most_columns)
-  for at, row in ranking {
-    marks = plain_row(row, until_idle.map(position => position == at), step)
-    expect chart.lines()[2 + at] == "{row.name}  {marks}"
-  }
-}
-
-test "a run with a blocker has the plain processor's marks too" (seed: u32) {
-  ranking = with_locks(small_set(seed) + [task("bg", 200, 40)], seed)
-  step = each(1, 5)
   for position, blocker in locks.blockers(ranking) {
-    running = plain.own_run(ranking, position, min(200, step * most_columns)).running
-    until_idle = running[..running.find(none) else running.size]
+    running = plain.own_run(ranking, position, min(200, step * most_columns)).until_idle()
     chart = draw(ranking, step * most_columns, blocker)
     for at, row in ranking {
-      marks = plain_row(row, until_idle.map(ran => ran == at), step)
+      marks = plain_row(row, running.map(ran => ran == at), step)
       expect chart.lines()[2 + at] == "{row.name}  {marks}"
     }
   }
