@@ -19,6 +19,17 @@ fn report_on(tasks: [Task], span: PositiveMicros? = none, range: Range? = none) 
   describe(plan, plan.verdict(), span, range)
 }
 
+// The priority that a line begins with, if it's a row of a ranking's table.
+fn priority_in(line: Str) -> Int? { line.words().first()?.to_int() }
+
+pub fn priorities_in(report: Str) -> List<Int> { report.lines().filter_map(priority_in) }
+
+// A row's cells as far as "simulated", with one space between them.
+fn expected_row(priority: Int, row: Task, bound: Int?, simulated: Str) -> Text {
+  times = "{row.period} {row.execution} {row.jitter} {row.deadline}"
+  "{priority} {row.name} {times} {bound.map(micros => "{micros}") else "MISS"} {simulated}"
+}
+
 test "a ranking that no shrinking helps has no margin" {
   expect report_on([task("a", 100, 50, jitter: 100)])
     .contains("\nMargin: none, since it misses even at -99.9%\n")
@@ -45,13 +56,12 @@ fn check_section(text: Str, tasks: [Task]) -> List<Task> {
 
   has_locks = tasks.any(row => not row.holds.is_empty())
   for at, bound in plain.bounds(ranking) {
-    row = ranking[at]
-    times = "{row.period} {row.execution} {row.jitter} {row.deadline}"
-    responses = if bound is some(micros) { "{micros} {micros}" } else { "MISS {rows[at][7]}" }
+    // The plain processor's bounds don't say how late a miss is.
+    simulated = bound.map(micros => "{micros}") else "{rows[at][7]}"
     blocker = plain.blocker(ranking, at)
       .map(((holder, hold)) => " {hold.micros} {ranking[holder].name} ({hold.lock})")
     blocking = if has_locks { blocker else " 0 -" } else { "" }
-    expect rows[at].join(" ") == "{at + 1} {row.name} {times} {responses}{blocking}"
+    expect rows[at].join(" ") == expected_row(at + 1, ranking[at], bound, simulated) + blocking
   }
 
   expect lines[tasks.size].starts_with("Ceilings: ") == has_locks
@@ -89,11 +99,10 @@ test "what's printed holds on the plain processor" (seed: u32) {
 fn expect_shown(text: Str, timing: Timing) {
   lines = text.lines()[2..]
   for at, row in timing.ranking {
-    times = "{row.period} {row.execution} {row.jitter} {row.deadline}"
-    bound = timing.bounds[at].map(micros => "{micros}") else "MISS"
     worst = timing.simulated.worst[at]
     simulated = "{if worst.is_finished { "" } else { ">=" }}{worst.micros}"
-    expect lines[at].words().list().join(" ") == "{at + 1} {row.name} {times} {bound} {simulated}"
+    expect lines[at].words().list().join(" ")
+      == expected_row(at + 1, row, timing.bounds[at], simulated)
   }
 
   expect lines[timing.ranking.size + 1..]
@@ -182,8 +191,9 @@ fn renumbered(report: Str, range: Range, count: Size) -> List<Text> {
   })
 
   report.lines().map(line => {
-    if line.first_bytes(8).trim().to_int() is some(priority) {
-      "{numbers[priority - 1]}".pad_start(8) + line[8..]
+    if priority_in(line) is some(priority) {
+      width = "priority".size
+      "{numbers[priority - 1]}".pad_start(width) + line[width..]
     } else if line.strip_prefix("Ceilings: ") is some(entries) {
       "Ceilings: "
         + entries.split_text(", ")
@@ -217,6 +227,5 @@ test "a rejected report is renumbered too" {
   Legacy.response_times.answer_next([3, 16])
   rejected = report_on(late_input(), range: Range { highest: 40, lowest: 10 })
   expect rejected.contains("\nREJECTED: ")
-  expect rejected.lines().filter_map(line => line.first_bytes(8).trim().to_int())
-    == [40, 10, 40, 10]
+  expect priorities_in(rejected) == [40, 10, 40, 10]
 }

@@ -1,6 +1,7 @@
 // Numbering the priorities from a range, with --priorities.
 import system { FakeStdin }
 import ../main { run_on, scaled }
+import ../report { priorities_in }
 import ../samples { braking, braking_locks, header, heavy_braking, late_input, task, to_csv }
 
 with main
@@ -28,9 +29,7 @@ test "a range with fewer numbers than tasks exits with 2, whether or not a ranki
   ]
 }
 
-fn printed_priorities() -> List<Int> {
-  Stdout.out.utf8_lossy().lines().filter_map(line => line.first_bytes(8).trim().to_int())
-}
+fn printed_priorities() -> List<Int> { priorities_in(Stdout.out.utf8_lossy()) }
 
 test "a range with just enough numbers is used" {
   (range, printed) = each(("1:0", [1, 0, 1, 0]), ("0:1", [0, 1, 0, 1]))
