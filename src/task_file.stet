@@ -8,18 +8,21 @@ import ./model { Hold, Micros, PositiveMicros, Task, is_used }
 const columns: List<Text> = ["name", "period_us", "execution_us", "deadline_us", "jitter_us"]
 const locks_column = "locks"
 
+// These are in the order that they're looked for.
 pub type Problem =
   | not_utf8
   | not_csv(csv.ParseError)
   | wrong_header
-  | no_tasks
+  // A mistake in one row.
   | bad_name(line: Size)
-  | repeated_name(line: Size, name: Text)
   | bad_time(line: Size, column: Text, least: Micros)
   | deadline_after_period(line: Size)
   | bad_lock_entry(line: Size, entry: Text)
   | bad_hold(line: Size, lock: Text, execution: PositiveMicros)
   | repeated_lock(line: Size, lock: Text)
+  | repeated_name(line: Size, name: Text)
+  // A mistake in the file as a whole.
+  | no_tasks
   | unshared_lock(line: Size, lock: Text)
   | cut_short
   | respelled_lock(line: Size, lock: Text, earlier: Text)
@@ -30,9 +33,7 @@ pub fn Problem.message(self) -> Text {
     :not_csv(error) => "{error}"
     :wrong_header =>
       "the header must have just these columns: {columns.join(",")}, and optionally {locks_column}"
-    :no_tasks => "the file has no tasks"
     :bad_name(line) => "line {line}: a name can't be blank or have control characters"
-    :repeated_name(line, name) => "line {line}: there's already a task named {name}"
     :bad_time(line, column, least) =>
       "line {line}: {column} must be a whole number from {least} to {u32.max_value()}"
     :deadline_after_period(line) =>
@@ -42,6 +43,8 @@ pub fn Problem.message(self) -> Text {
     :bad_hold(line, lock, execution) => "line {line}: the hold of {lock} must be a whole number "
       + "from 1 to the execution time, {execution}"
     :repeated_lock(line, lock) => "line {line}: the lock {lock} is given twice"
+    :repeated_name(line, name) => "line {line}: there's already a task named {name}"
+    :no_tasks => "the file has no tasks"
     :unshared_lock(line, lock) =>
       "line {line}: no other task uses the lock {lock}, so it may be misspelled"
     :cut_short => "the last line doesn't end in LF or CRLF, so the file may have been cut short. "
@@ -50,6 +53,11 @@ pub fn Problem.message(self) -> Text {
       "line {line}: the locks {lock} and {earlier} differ only in letter case"
   }
 }
+
+// The lines that use each lock. The locks are in the order of their first uses.
+type LockLines = Map<Text, List<Size>>
+
+data Rows { tasks: List<Task>, lines_using: LockLines }
 
 spec fn have_distinct_names(tasks: [Task]) -> Bool {
   every later in 0..tasks.size {
@@ -71,6 +79,12 @@ spec fn spell_each_lock_one_way(tasks: [Task]) -> Bool {
   }
 }
 
+spec fn has_every_lock(lines_using: LockLines, tasks: [Task]) -> Bool {
+  every task in tasks {
+    every hold in task.holds { lines_using.has(hold.lock) }
+  }
+}
+
 pub fn parse(bytes: [u8]) -> List<Task> {
   claim terminates
   claim if succeeds { result.size > 0 }
@@ -84,19 +98,50 @@ pub fn parse(bytes: [u8]) -> List<Task> {
   // A second spelling would count as another lock, and its holds would block too few tasks.
   claim if succeeds { spell_each_lock_one_way(result) }
 
+  text = decode(bytes)
+  Rows { tasks, lines_using } = read_rows(read_header(text))
+
+  // The order of these is a rule in NOTES.md. A lock with one user counts as a mistake in its row,
+  // and those are reported even if the file was cut. A second spelling is only reported in a file
+  // that's whole. So the check for a cut goes between the two on locks.
+  if tasks.is_empty() { fail Problem.no_tasks }
+  check_locks_are_shared(lines_using)
+  if bytes.last() != '\n' { fail Problem.cut_short }
+  check_spellings(lines_using)
+  tasks
+}
+
+// Returns the file as strict CSV, which has no spaces outside a cell's quotes.
+fn decode(bytes: [u8]) -> Text {
   text = bytes.utf8() else fail Problem.not_utf8
-  trimmed = csv.repair(text, ',', csv.Leniency { trim_around_quotes: true })
-  var reader = open(trimmed) catch e { fail Problem.not_csv(e) }
+  csv.repair(text, ',', csv.Leniency { trim_around_quotes: true })
+}
+
+// Returns a reader for the rows below the header.
+fn read_header(text: Str) -> csv.Reader {
+  reader = open(text) catch e { fail Problem.not_csv(e) }
   required = reader.names.filter(name => name != locks_column)
   if required.sorted() != columns.sorted() { fail Problem.wrong_header }
+  reader
+}
 
-  var tasks = List<Task>(), names = Set<Text>(), lines_using = Map<Text, List<Size>>()
+fn open(text: Str) -> csv.Reader {
+  var reader = csv.named_reader(text, ',')
+  reader.rename_columns(name => unicode.trim(name).lower_ascii())
+  reader
+}
+
+fn read_rows(take reader: csv.Reader) -> Rows {
+  claim terminates
+  claim if succeeds {
+    have_distinct_names(result.tasks) and has_every_lock(result.lines_using, result.tasks)
+  }
+
+  var tasks = List<Task>(), names = Set<Text>(), lines_using: LockLines = Map()
   while (reader.next() catch e { fail Problem.not_csv(e) }) {
     invariant have_distinct_names(tasks)
       and every task in tasks { names.has(appearance(task.name)) }
-    invariant every task in tasks {
-      every hold in task.holds { lines_using.has(hold.lock) }
-    }
+    invariant has_every_lock(lines_using, tasks)
 
     task = read_task(reader)
     if not names.add(appearance(task.name)) { fail Problem.repeated_name(reader.line, task.name) }
@@ -104,18 +149,17 @@ pub fn parse(bytes: [u8]) -> List<Task> {
     tasks.push(task)
   }
 
-  if tasks.is_empty() { fail Problem.no_tasks }
+  Rows { tasks, lines_using }
+}
+
+fn check_locks_are_shared(lines_using: LockLines) {
   for lock, lines in lines_using {
     if lines is [only] { fail Problem.unshared_lock(only, lock) }
   }
-
-  if bytes.last() != '\n' { fail Problem.cut_short }
-  check_spellings(lines_using)
-  tasks
 }
 
-// The locks are in the order of their first uses, so the earliest second spelling is reported.
-fn check_spellings(lines_using: Map<Text, List<Size>>) {
+// Reports the earliest second spelling.
+fn check_spellings(lines_using: LockLines) {
   claim if succeeds {
     every one, _ in lines_using {
       every other, _ in lines_using { not differ_only_in_case(one, other) }
@@ -131,12 +175,6 @@ fn check_spellings(lines_using: Map<Text, List<Size>>) {
     earlier = spellings.get_or_insert(lock.lower_ascii(), lock)
     if earlier != lock { fail Problem.respelled_lock(lines[0], lock, earlier) }
   }
-}
-
-fn open(text: Str) -> csv.Reader {
-  var reader = csv.named_reader(text, ',')
-  reader.rename_columns(name => unicode.trim(name).lower_ascii())
-  reader
 }
 
 fn read_task(row: csv.Reader) -> Task {
