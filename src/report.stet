@@ -90,6 +90,13 @@ fn growth(scale: Int) -> Text {
 
 expect [1, 995, 1000, 3456].map(growth) == ["-99.9%", "-0.5%", "+0.0%", "+245.6%"]
 
+// A cell of a ranking's table, with its column's heading and alignment.
+data Cell { heading: Text, align: unicode.Align, text: Text }
+
+fn Cell.new(take heading: Text, align: unicode.Align, take text: Text) -> Cell {
+  Cell { heading, align, text }
+}
+
 spec fn starts_each_row(rows: [List<Text>], ranking: [Task], priorities: [Int]) -> Bool {
   rows.size == ranking.size + 1
     and ranking.size <= priorities.size
@@ -105,45 +112,38 @@ fn ranking_table(timing: Timing, priorities: [Int]) -> Text {
   // Below the header, each task has a row that begins with its priority and its name.
   claim before unicode.format_table(cells, _) { starts_each_row(cells, timing.ranking, priorities) }
 
-  var rows: List<List<Text>> = [
-    ["priority", "task", "period", "execution", "jitter", "deadline", "bound", "simulated"],
+  has_locks = timing.ranking.any(task => not task.holds.is_empty())
+  rows = List.filled_by(priorities.size, at => ranking_row(timing, at, priorities[at], has_locks))
+
+  // A report always has a task, and every row has the same columns.
+  headings = rows[0].map(cell => cell.heading)
+  unicode.format_table(
+    [headings] + rows.map(row => row.map(cell => cell.text)),
+    rows[0].map(cell => cell.align),
+  )
+}
+
+fn ranking_row(timing: Timing, at: Size, priority: Int, has_locks: Bool) -> List<Cell> {
+  task = timing.ranking[at]
+  simulated = timing.simulated.worst[at]
+  var row: List<Cell> = [
+    Cell("priority", :right, "{priority}"),
+    Cell("task", :left, task.name),
+    Cell("period", :right, "{task.period}"),
+    Cell("execution", :right, "{task.execution}"),
+    Cell("jitter", :right, "{task.jitter}"),
+    Cell("deadline", :right, "{task.deadline}"),
+    Cell("bound", :right, if timing.bounds[at] is some(bound) { "{bound}" } else { "MISS" }),
+    Cell("simulated", :right, "{if simulated.is_finished { "" } else { ">=" }}{simulated.micros}"),
   ]
-  for at, task in timing.ranking {
-    invariant starts_each_row(rows, timing.ranking[..at], priorities)
-
-    simulated = timing.simulated.worst[at]
-    rows.push([
-      "{priorities[at]}",
-      task.name,
-      "{task.period}",
-      "{task.execution}",
-      "{task.jitter}",
-      "{task.deadline}",
-      if timing.bounds[at] is some(bound) { "{bound}" } else { "MISS" },
-      if simulated.is_finished { "{simulated.micros}" } else { ">={simulated.micros}" },
-    ])
+  if has_locks {
+    blocker = timing.blockers[at]
+    who = blocker.map(held => "{timing.ranking[held.holder].name} ({held.lock})") else "-"
+    row.push(Cell("blocking", :right, "{locks.wait_for(blocker)}"))
+    row.push(Cell("blocker", :left, who))
   }
 
-  if timing.ranking.any(task => not task.holds.is_empty()) {
-    rows[0].append(["blocking", "blocker"])
-    for at, blocker in timing.blockers {
-      who = blocker.map(held => "{timing.ranking[held.holder].name} ({held.lock})") else "-"
-      rows[at + 1].append(["{locks.wait_for(blocker)}", who])
-    }
-  }
-
-  unicode.format_table(rows, [
-    :right,
-    :left,
-    :right,
-    :right,
-    :right,
-    :right,
-    :right,
-    :right,
-    :right,
-    :left,
-  ])
+  row
 }
 
 fn conclusion(verdict: Verdict) -> Text {
