@@ -2,6 +2,9 @@
 // the unplaced ones, and repeat. A response depends on which tasks are higher and lower, and not on
 // their order. And a placed task can block for no longer than it would run if it were higher. So no
 // choice ever has to be undone.
+//
+// A task's *room* is its deadline minus its jitter, and *order of room* puts the least room first.
+// If the search gets stuck, the tasks that it couldn't place are the *rivals*.
 import ./legacy { Legacy, was_always_right }
 import ./locks
 import ./model {
@@ -72,9 +75,9 @@ pub fn search(tasks: [Task]) -> Search {
     meets_deadlines(ranking) and is_in_order_of_room(ranking)
   }
 
-  // Any task that fits would meet the deadlines. The one with the most time between its latest
-  // input and its deadline also gives the largest margin, which an accepted ranking has to have.
-  var unplaced = preferred_order(tasks)
+  // Any task that fits would meet the deadlines. The one with the most room also gives the
+  // largest margin, which an accepted ranking has to have.
+  var unplaced = sorted_by_room(tasks)
   var placed = List<Task>()
   while not unplaced.is_empty() {
     invariant is_permutation(unplaced + placed, tasks)
@@ -96,7 +99,7 @@ pub fn search(tasks: [Task]) -> Search {
 }
 
 // The ranking with the largest margin, whether or not it passes. Ties are left in their order.
-pub fn preferred_order(tasks: [Task]) -> List<Task> {
+pub fn sorted_by_room(tasks: [Task]) -> List<Task> {
   claim is_permutation(result, tasks) and is_in_order_of_room(result)
 
   tasks.sorted_by(room)
@@ -104,7 +107,7 @@ pub fn preferred_order(tasks: [Task]) -> List<Task> {
 
 // If any task can be lowest, the one with the most room can. So only a wrong miss makes the search
 // leave this order.
-pub fn is_in_preferred_order(ranking: [Task]) -> Bool {
+pub fn is_sorted_by_room(ranking: [Task]) -> Bool {
   claim result == is_in_order_of_room(ranking)
 
   ranking.map(room).is_sorted()

@@ -10,7 +10,7 @@ test "tasks that tie keep their order" {
   expect search(tasks) == :ranked(tasks)
 }
 
-test "only the tasks that couldn't be placed are blamed" {
+test "only the tasks that couldn't be placed are rivals" {
   rivals = [task("a", 100, 3, deadline: 5), task("b", 100, 3, deadline: 5)]
   expect search(rivals + [task("easy", 100, 1)]) == :stuck(rivals, [task("easy", 100, 1)])
 }
@@ -23,7 +23,7 @@ test "a task that's been placed can block those that are left" {
   expect search([long, urgent]) == :stuck([urgent], [long])
 }
 
-test "if the analysis refuses the preferred task, the next one is tried" {
+test "if the analysis refuses the task with the most room, the next one is tried" {
   tasks = [task("a", 10, 1), task("b", 20, 1)]
   Legacy.response_time.answer_next(none)
   expect search(tasks) == :ranked(tasks.reversed())

@@ -8,7 +8,7 @@ import ./audsley { is_hopeless }
 import ./legacy { was_always_right }
 import ./margin { can_pass_at }
 import ./model { PositiveMicros, meets_deadlines }
-import ./numbering { Range, has_room }
+import ./numbering { Range, has_enough_numbers }
 import ./plan { Plan, Verdict }
 import ./report
 import ./task_file
@@ -62,7 +62,8 @@ fn run(options: Options) -> u8 {
     == (io.reader_or_stdin failed _
       or io.Reader.read_all failed _
       or task_file.parse failed _
-      or (last task_file.parse returned tasks and not has_room(options.priorities, tasks.size)))
+      or (last task_file.parse returned tasks
+        and not has_enough_numbers(options.priorities, tasks.size)))
   claim if result == 2 { io.printed() == "".bytes }
   claim (result == 4) == (io.write_stdout failed _)
   claim if result != 2 and result != 4 {
@@ -99,7 +100,7 @@ fn run(options: Options) -> u8 {
   // If C answers correctly, a set that any ranking passes is accepted, unless the report is lost
   // or the range is too narrow.
   claim if was_always_right() and last task_file.parse returned tasks and not is_hopeless(tasks) {
-    result == 0 or result == 4 or not has_room(options.priorities, tasks.size)
+    result == 0 or result == 4 or not has_enough_numbers(options.priorities, tasks.size)
   }
 
   input = io.reader_or_stdin(options.file.path()).read_all() catch e {

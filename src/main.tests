@@ -41,7 +41,7 @@ test "a second file doesn't replace the first" {
   expect Stdout.out == ""
 }
 
-test "a hopeless set exits with 1, and names the tasks that clash" {
+test "a hopeless set exits with 1, and names the rivals" {
   expect run_on(to_csv([task("hog", 5, 5), task("starved", 20, 2)])) == 1
   expect Stdout.out.contains("MISS       >=22\n")
   expect Stdout.out.contains("can miss its deadline: hog, starved\n")

@@ -6,11 +6,11 @@ fn summary(ranking: [Task]) -> (Int, Text)? {
   find(ranking).map(margin => (margin.scale, margin.bottleneck))
 }
 
-test "a half-loaded processor has room for twice the work" {
+test "a half-loaded processor can take twice the work" {
   expect summary([task("a", 10_000, 2500), task("b", 20_000, 5000)]) == (2000, "b")
 }
 
-test "a ranking that only just passes has no room" {
+test "a ranking that only just passes has a margin of 0" {
   expect summary([task("a", 10, 4, jitter: 6), task("b", 100, 1)]) == (1000, "a")
 }
 

@@ -63,8 +63,8 @@ pub spec fn blocking_at(ranking: [Task], at: Int) -> Int {
 }
 
 // The response-time inequality. A job is done by `response` if the window from its latest input
-// until then has room for the job itself, for its blocking, and for all the higher jobs that can
-// become ready in it.
+// until then is long enough for the job itself, for its blocking, and for all the higher jobs that
+// can become ready in it.
 pub spec fn is_in_time(task: Task, higher: [Task], blocking: Int, response: Int) -> Bool {
   window = response - task.jitter
   task.jitter < response <= task.deadline

@@ -29,13 +29,13 @@ spec fn Range.least(self) -> Int { min(@highest, @lowest) }
 spec fn Range.greatest(self) -> Int { max(@highest, @lowest) }
 
 // There's a number for each of `count` tasks.
-pub spec fn has_room(range: Range?, count: Int) -> Bool {
+pub spec fn has_enough_numbers(range: Range?, count: Int) -> Bool {
   if range is some(given) { count <= given.greatest() - given.least() + 1 } else { true }
 }
 
 // The priorities of `count` tasks, highest first. With no range, they count up from 1.
 pub fn priorities(range: Range?, count: Size) -> List<Int> {
-  proved require has_room(range, count)
+  proved require has_enough_numbers(range, count)
   claim result.size == count
 
   // No two tasks get the same number.

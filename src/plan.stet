@@ -43,14 +43,14 @@ pub fn Plan.of(tasks: [Task]) -> Plan {
   // Only a wrong answer from the C module can make a plan wrong.
   claim if was_always_right() { result.is_right() }
 
-  // Starting from the old ranking keeps its order wherever the search has no preference.
+  // Starting from the old ranking keeps its order among tasks with equal room.
   by_period = Legacy.rank_by_period(tasks)
   Plan {
     by_period: Assessment.of(by_period),
     proposal: match audsley.search(by_period) {
       :ranked(ranking) => :ranked(Assessment.of(ranking))
       :stuck(rivals, placed) =>
-        :stuck(Timing.of(rivals, below: placed), Assessment.of(audsley.preferred_order(by_period)))
+        :stuck(Timing.of(rivals, below: placed), Assessment.of(audsley.sorted_by_room(by_period)))
     },
   }
 }
@@ -98,8 +98,8 @@ pub fn Plan.verdict(self) -> Verdict {
   // A set that the old ranking passes is never called impossible.
   claim if @by_period.timing.passes() { result is not :no_ranking }
 
-  // Whatever the C module answered, a set is only called impossible if no ranking passes. The tasks
-  // that are blamed are in the set, and each of them misses below the others.
+  // Whatever the C module answered, a set is only called impossible if no ranking passes. The
+  // rivals are in the set, and each of them misses below the others.
   claim if result is :no_ranking { is_hopeless(@by_period.timing.ranking) }
   claim if result is :no_ranking {
     @proposal is :stuck(rivals, _)
@@ -126,7 +126,7 @@ pub fn Plan.verdict(self) -> Verdict {
     }
     :ranked(new) => {
       if new.objection() is some(objection) { return :rejected(objection) }
-      if not audsley.is_in_preferred_order(new.timing.ranking) { return :rejected(:contradictory) }
+      if not audsley.is_sorted_by_room(new.timing.ranking) { return :rejected(:contradictory) }
 
       // It's this order that gives the largest margin.
       proof margin.order_of_room_is_unbeaten(new.timing.ranking)

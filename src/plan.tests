@@ -86,7 +86,7 @@ test "a ranking that passes isn't accepted with no margin at all" {
   expect plan.verdict() == :rejected(:margin_too_small)
 }
 
-test "a margin that's blamed on the wrong task rejects the result" {
+test "a margin that names the wrong bottleneck rejects the result" {
   var plan = Plan.of([task("a", 10_000, 2500), task("b", 20_000, 5000)])
   if edit plan.by_period.margin is some(found) { found.bottleneck = "a" }
   expect plan.verdict() == :rejected(:margin_too_small)
@@ -139,7 +139,7 @@ test "nor is it believed if the C module repeats its wrong miss" {
   expect plan.verdict() == :rejected(:among_rivals(:false_miss("fast", 7)))
 }
 
-test "the tasks that are blamed clash, and the others can all go below them" (seed: u32) {
+test "the lowest rival always misses, and the others can all go below them" (seed: u32) {
   tasks = each(small_set(seed), locked_set(seed))
   :stuck(timing, _) = Plan.of(tasks).proposal else return
   rivals = timing.ranking
@@ -193,7 +193,7 @@ test "the generated sets have plenty whose closest ranking has more margin than 
   expect better > 20
 }
 
-// The verdict on two tasks that clash, if the C module's first answers about their closest ranking
+// The verdict on two rivals, if the C module's first answers about their closest ranking
 // are these. The first is for its table, where [6, none] is right, and the rest are for its margin.
 fn verdict_with_closest(answers: [List<model.Micros?>]) -> Verdict {
   tasks = [task("pump", 10, 6), task("valve", 20, 10)]

@@ -3,7 +3,7 @@ import unicode
 import ./locks { Blocker, is_ceiling }
 import ./margin { unscaled }
 import ./model { PositiveMicros, Task }
-import ./numbering { Range, has_room }
+import ./numbering { Range, has_enough_numbers }
 import ./plan { Assessment, Plan, Verdict }
 import ./timeline
 import ./timing { Fault, Timing }
@@ -11,7 +11,7 @@ import ./timing { Fault, Timing }
 // With no `span`, each timeline shows its whole simulation. With no `range`, priorities count up
 // from 1.
 pub fn describe(plan: Plan, verdict: Verdict, span: PositiveMicros?, range: Range?) -> Text {
-  proved require has_room(range, plan.by_period.timing.ranking.size)
+  proved require has_enough_numbers(range, plan.by_period.timing.ranking.size)
   claim terminates
   claim result.ends_with("\n\n{conclusion(verdict)}\n")
 
@@ -32,7 +32,7 @@ pub fn describe(plan: Plan, verdict: Verdict, span: PositiveMicros?, range: Rang
 }
 
 fn section(assessment: Assessment, span: PositiveMicros?, range: Range?) -> Text {
-  proved require has_room(range, assessment.timing.ranking.size)
+  proved require has_enough_numbers(range, assessment.timing.ranking.size)
 
   // The table and its ceilings are of one ranking, and have the same numbers.
   spec ranking = assessment.timing.ranking
@@ -44,7 +44,7 @@ fn section(assessment: Assessment, span: PositiveMicros?, range: Range?) -> Text
     shown == ranking and numbers == numbering.priorities(range, ranking.size)
   }
 
-  room = if assessment.margin is some(found) {
+  margin_text = if assessment.margin is some(found) {
     "{growth(found.scale)} on every execution time, limited by {found.bottleneck}"
   } else {
     "none, since it misses even at {growth(1)}"
@@ -55,7 +55,7 @@ fn section(assessment: Assessment, span: PositiveMicros?, range: Range?) -> Text
   priorities = numbering.priorities(range, timing.ranking.size)
   ranking_table(timing, priorities)
     + ceilings_line(timing.ranking, priorities)
-    + "Margin: {room}\n{chart}"
+    + "Margin: {margin_text}\n{chart}"
 }
 
 // The blocker of the task whose simulated response leaves it the least time, or the highest such.

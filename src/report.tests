@@ -117,8 +117,8 @@ test "a large plan is printed whole, with long names and times" (seed: u32) {
   match plan.proposal {
     :ranked(new) => expect_shown(parts[1], new.timing)
     :stuck(rivals, closest) => {
-      blamed = parts[1].cut_text("deadline: ").1 else panic("it names the tasks")
-      expect blamed.split_text(", ").list() == rivals.ranking.map(row => row.name[..])
+      names = parts[1].cut_text("deadline: ").1 else panic("it names the tasks")
+      expect names.split_text(", ").list() == rivals.ranking.map(row => row.name[..])
       expect_shown(parts[2], closest.timing)
     }
   }

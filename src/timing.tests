@@ -11,7 +11,7 @@ test "a bound that the simulation beats by a microsecond is a fault" {
   expect with_bound(9).fault() == :overrun("b", 9, 10)
 }
 
-test "a bound that has no room for the work, or is past the deadline, is a fault" {
+test "a bound that's too short for the work, or is past the deadline, is a fault" {
   bound = each(11, 12, 16)
   expect with_bound(bound).fault() == :unsafe_bound("b", bound)
 }

@@ -4,9 +4,9 @@ import ../samples { heavy_braking, task, to_csv }
 
 with main
 
-test "a task that fits below a clash isn't named with it" {
-  clash = [task("a", 100, 3, deadline: 5), task("b", 100, 3, deadline: 5)]
-  expect run_on(to_csv([task("easy", 50, 1)] + clash)) == 1
+test "a task that fits below the rivals isn't named with them" {
+  rivals = [task("a", 100, 3, deadline: 5), task("b", 100, 3, deadline: 5)]
+  expect run_on(to_csv([task("easy", 50, 1)] + rivals)) == 1
   expect Stdout.out.contains(
     "\nNone. Whichever of these ranks lowest can miss its deadline: a, b\n"
   )
@@ -167,7 +167,7 @@ test "the closest ranking is printed even if it has no margin" {
     """
 }
 
-test "the closest ranking has the tasks that aren't blamed, and ties keep the old order" {
+test "the closest ranking has the tasks that aren't rivals, and ties keep the old order" {
   tasks = [
     task("slow", 40, 6, deadline: 14, jitter: 4),
     task("twin_b", 20, 3, deadline: 10),

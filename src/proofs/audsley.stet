@@ -1,81 +1,80 @@
-// Why a stuck search means that no ranking passes. In any ranking, one of the stuck tasks is the
-// lowest of them. It has all the others above it, and more tasks above it can only add work. Their
-// blocker is either below it and still blocks it, or above it and runs for at least as long.
+// Why a stuck search means that no ranking passes. In any ranking, one of the rivals is the lowest
+// of them. It has all the others above it, and more tasks above it can only add work. Their blocker
+// is either below it and still blocks it, or above it and runs for at least as long.
 part of audsley
 
-pub proof fn stuck_is_hopeless(stuck: [Task], below: [Task], tasks: [Task]) {
-  require stuck.size > 0, is_permutation(stuck + below, tasks)
-  claim if none_can_be_lowest(stuck, longest_hold(stuck, below)) { is_hopeless(tasks) }
+pub proof fn stuck_is_hopeless(rivals: [Task], below: [Task], tasks: [Task]) {
+  require rivals.size > 0, is_permutation(rivals + below, tasks)
+  claim if none_can_be_lowest(rivals, longest_hold(rivals, below)) { is_hopeless(tasks) }
 
-  if none_can_be_lowest(stuck, longest_hold(stuck, below)) {
+  if none_can_be_lowest(rivals, longest_hold(rivals, below)) {
     prove every ranking: List<Task> {
       if is_permutation(ranking, tasks) { not meets_deadlines(ranking) }
     } by {
-      a_stuck_task_misses(stuck, below, ranking, ranking.size)
+      a_rival_misses(rivals, below, ranking, ranking.size)
     }
   }
 }
 
-// The stuck tasks are among the `count` highest.
-proof fn a_stuck_task_misses(stuck: [Task], below: [Task], ranking: [Task], count: Int) {
-  require stuck.size > 0, none_can_be_lowest(stuck, longest_hold(stuck, below))
-  require is_permutation(stuck + below, ranking)
-  require 0 <= count <= ranking.size, is_among(stuck, ranking[..count])
+// The rivals are among the `count` highest.
+proof fn a_rival_misses(rivals: [Task], below: [Task], ranking: [Task], count: Int) {
+  require rivals.size > 0, none_can_be_lowest(rivals, longest_hold(rivals, below))
+  require is_permutation(rivals + below, ranking)
+  require 0 <= count <= ranking.size, is_among(rivals, ranking[..count])
   decreases count
   claim not meets_deadlines(ranking)
 
-  prove ranking[..count].count_of(stuck[0]) > 0
+  prove ranking[..count].count_of(rivals[0]) > 0
 
   lowest = ranking[count - 1]
-  if stuck.find(lowest) is some(at) {
+  if rivals.find(lowest) is some(at) {
     prove every response: Micros {
       not is_in_time(lowest, ranking[..count - 1], blocking_at(ranking, count - 1), response)
     } by {
       if response > lowest.jitter {
         delay_grows(
-          stuck,
+          rivals,
           below,
           at,
           ranking[..count - 1],
           ranking[count..],
           response - lowest.jitter,
         )
-        prove not is_in_time(stuck[at], stuck.without(at), longest_hold(stuck, below), response)
+        prove not is_in_time(rivals[at], rivals.without(at), longest_hold(rivals, below), response)
       }
     }
   } else {
-    a_stuck_task_misses(stuck, below, ranking, count - 1)
+    a_rival_misses(rivals, below, ranking, count - 1)
   }
 }
 
-// The stuck task at `at` is ranked between `higher` and `lower`, with the other stuck tasks above
-// it.
+// The rival at `at` is ranked between `higher` and `lower`, with the other rivals above it.
 proof fn delay_grows(
-  stuck: [Task],
+  rivals: [Task],
   below: [Task],
   at: Int,
   higher: [Task],
   lower: [Task],
   window: Int,
 ) {
-  require 0 <= at < stuck.size, window > 0, is_among(stuck.without(at), higher)
-  require is_permutation(stuck + below, higher + [stuck[at]] + lower)
-  claim longest_hold(stuck, below) + workload(stuck.without(at), window)
-    <= longest_hold(higher + [stuck[at]], lower) + workload(higher, window)
+  require 0 <= at < rivals.size, window > 0, is_among(rivals.without(at), higher)
+  require is_permutation(rivals + below, higher + [rivals[at]] + lower)
+  claim longest_hold(rivals, below) + workload(rivals.without(at), window)
+    <= longest_hold(higher + [rivals[at]], lower) + workload(higher, window)
 
   prove every holder in below {
     every hold in holder.holds {
-      if is_used(hold.lock, stuck) {
-        hold.micros + workload(stuck.without(at), window)
-          <= longest_hold(higher + [stuck[at]], lower) + workload(higher, window)
+      if is_used(hold.lock, rivals) {
+        hold.micros + workload(rivals.without(at), window)
+          <= longest_hold(higher + [rivals[at]], lower) + workload(higher, window)
       }
     }
   } by {
     if lower.has(holder) {
-      use_spreads(hold.lock, stuck, higher + [stuck[at]])
+      use_spreads(hold.lock, rivals, higher + [rivals[at]])
     } else {
       prove below.count_of(holder) > 0 and lower.count_of(holder) == 0
-      workload_grows(stuck.without(at) + [holder], higher, window)
+      workload_grows(rivals.without(at) + [holder], higher, window)
       prove (window + holder.jitter).ceil_div(holder.period) * holder.execution >= holder.execution
     }
   }
@@ -99,8 +98,8 @@ proof fn workload_grows(few: [Task], many: [Task], window: Int) {
   }
 }
 
-// A window in which one rival finishes below the others has room for all their work, and the last
-// rival can wait for at least as long.
+// A window in which one rival finishes below the others is long enough for all their work, and the
+// last rival can wait for at least as long.
 pub proof fn last_rival_decides(rivals: [Task], blocking: Int) {
   require rivals.size > 0, is_in_order_of_room(rivals), blocking >= 0
   require not meets_deadline(rivals[rivals.size - 1], rivals[..rivals.size - 1], blocking)

@@ -1,6 +1,6 @@
 // Why the simulation reaches the worst case. A task's first job only finishes once the hold and
-// all the higher work that's ready by then are done, so the window until then has room for those
-// and its own work.
+// all the higher work that's ready by then are done, so the window until then is long enough for
+// those and its own work.
 part of simulation
 
 // The task is still on its first job, and no more work has been done than there was time for.
