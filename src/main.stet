@@ -30,17 +30,18 @@ Options is cli.Cli {
   file as "FILE", span as "--span US", priorities as "--priorities HIGHEST:LOWEST"
 }
 
-const bad_input = 2
-const output_lost = 4
+type Outcome = reported(Verdict) | bad_input | output_lost
 
-table exit_code(verdict: Verdict) -> u8 {
-  :accepted    => 0
-  :no_ranking  => 1
-  :rejected(_) => 3
+table exit_code(outcome: Outcome) -> u8 {
+  :reported(:accepted)    => 0
+  :reported(:no_ranking)  => 1
+  :bad_input              => 2
+  :reported(:rejected(_)) => 3
+  :output_lost            => 4
 }
 
-fn report_error(code: u8, message: Str) -> u8 {
-  io.report(code, "priorities: {system.unquoted_line(message)}")
+fn report_error(outcome: Outcome, message: Str) -> u8 {
+  io.report(exit_code(outcome), "priorities: {system.unquoted_line(message)}")
 }
 
 fn run(options: Options) -> u8 {
@@ -104,30 +105,35 @@ fn run(options: Options) -> u8 {
   }
 
   input = io.reader_or_stdin(options.file.path()).read_all() catch e {
-    return report_error(bad_input, "{e}")
+    return report_error(:bad_input, "{e}")
   }
 
-  tasks = task_file.parse(input) catch problem { return report_error(bad_input, problem.message()) }
+  tasks = task_file.parse(input) catch problem {
+    return report_error(:bad_input, problem.message())
+  }
 
   // The bounds only hold if no two tasks share a priority.
   if options.priorities is some(range) and tasks.size > range.capacity() {
     return report_error(
-      bad_input,
+      :bad_input,
       "--priorities {range} is too narrow to give each of {tasks.size} tasks a priority of its own",
     )
   }
 
   plan = Plan.of(tasks)
   verdict = plan.verdict()
+
+  // The claim on the closest ranking needs this for `can_pass_at`, which is about the tasks in the
+  // file's order, and not in the ranking's.
   if plan.proposal is :stuck(_, closest) and closest.margin is some(found) {
     proof margin.margin_holds_for_the_set(tasks, closest.timing.ranking, found)
   }
 
   io.write_stdout(report.describe(plan, verdict, options.span, options.priorities)) catch e {
-    return report_error(output_lost, "the report is incomplete: {e}")
+    return report_error(:output_lost, "the report is incomplete: {e}")
   }
 
-  exit_code(verdict)
+  exit_code(:reported(verdict))
 }
 
 fn main() -> u8 {
