@@ -5,12 +5,15 @@ import ./model { Micros }
 // A task's oldest unfinished job. From time 0 on, it's ready once its period has started.
 pub data Job { period_start: Int, left: Int }
 
+// The job at `position` is the highest that's ready, and no higher one is before `preemption`.
+pub data Turn { position: Size, preemption: Int }
+
 const group_size = 16
 
 pub type Dispatcher {
   // No job above `position` is ready before `preemption`.
-  pub readonly position: Size = 0,
-  pub readonly preemption: Int = Int.max_value(),
+  position: Size = 0,
+  preemption: Int = Int.max_value(),
   // For each full group of neighbors, a time before which none of them is ready.
   idle_until: List<Int>,
 }
@@ -30,12 +33,14 @@ pub fn Dispatcher.new(jobs: [Job]) -> Dispatcher {
   Dispatcher { idle_until: List.filled(jobs.size / group_size, Int.min_value()) }
 }
 
-// Returns the number of jobs if none is ready.
-pub inline fn Dispatcher.highest_ready(edit self, jobs: [Job], now: Micros) -> Size {
+// The position is the number of jobs if none is ready.
+pub inline fn Dispatcher.next_turn(edit self, jobs: [Job], now: Micros) -> Turn {
   proved require @is_true_of(jobs)
   claim terminates
-  claim @is_true_of(jobs) and result == @position and now < @preemption
-  claim result == jobs.size or jobs[result].period_start <= now
+  claim @is_true_of(jobs) and now < result.preemption
+  claim result.position == jobs.size
+    or (result.position < jobs.size and jobs[result.position].period_start <= now)
+  claim every at in 0..result.position { result.preemption <= jobs[at].period_start }
 
   if now >= @preemption {
     @position = 0
@@ -58,7 +63,7 @@ pub inline fn Dispatcher.highest_ready(edit self, jobs: [Job], now: Micros) -> S
     }
   }
 
-  @position
+  Turn { position: @position, preemption: @preemption }
 }
 
 fn earliest_start(jobs: [Job]) -> Int {

@@ -7,9 +7,8 @@ test "it finds what looking at every job would, as time passes and jobs finish" 
   var dispatcher = Dispatcher(jobs), now = 0
   for _ in 0..400 {
     highest = jobs.find_where(job => job.period_start <= now) else count
-    expect dispatcher.highest_ready(jobs, now) == highest
-    expect dispatcher.preemption
-      == (jobs[..highest].map(job => job.period_start).min() else Int.max_value())
+    preemption = jobs[..highest].map(job => job.period_start).min() else Int.max_value()
+    expect dispatcher.next_turn(jobs, now) == Turn { position: highest, preemption }
 
     // A lock's holder may finish ahead of its turn.
     finished = if highest == count or rng.below(9) == 0 { rng.below(count) } else { highest }

@@ -154,23 +154,23 @@ inline fn Processor.play(
 
     spec earlier = self
     now = @now
-    var position = @dispatcher.highest_ready(@jobs, now)
-    if position >= count { break }
-    var rank = position, most = @jobs[position].left
+    turn = @dispatcher.next_turn(@jobs, now)
+    if turn.position >= count { break }
+    var position = turn.position, stop = min(turn.preemption, @horizon)
 
-    // With the lock, the holder runs as if it were just above the ceiling.
-    if @hold_left > 0 and blocker is some(held) and position >= held.ceiling {
+    // While it has the lock, the holder takes the turn of any task that isn't above the ceiling.
+    if @hold_left > 0 and blocker is some(held) and turn.position >= held.ceiling {
       position = held.holder
-      rank = held.ceiling
-      most = @hold_left
+      stop = min(stop, now + @hold_left)
+      @hold_left -= stop - now
+    } else {
+      stop = min(stop, now + @jobs[position].left)
     }
 
-    stop = min(now + most, min(@dispatcher.preemption, @horizon))
     task = ranking[position]
     edit job = @jobs[position]
     on_slice(Slice { position, from: now, to: stop, due: job.period_start + task.deadline })
     job.left -= stop - now
-    if rank != position { @hold_left -= stop - now }
     @now = stop
     if job.left == 0 {
       @worst[position].keep_longer(Response.of(job, stop))
