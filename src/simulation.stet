@@ -3,8 +3,10 @@
 // It plays the model's worst case. Every task's first input arrives at time 0, as late as it may,
 // and all later inputs are on time. A job that misses its deadline still runs to its end.
 //
-// In a run with a blocker, the holder's first job has just taken the lock at time 0, and keeps it
-// until it has run for the hold. No other lock is taken.
+// In a run with a blocker, the holder's first job takes the lock before it has done any work, and
+// keeps it until it has run for the hold. No other lock is taken. In `run`, which timelines draw,
+// that's at time 0. `run_each` lets the higher tasks catch up first, so that its runs can share
+// their start. The blocked task's response is the same either way.
 import ./dispatch { Dispatcher, Job }
 import ./locks { Blocker, can_all_block, wait_for }
 import ./model { Micros, PositiveMicros, Task, is_in_time, is_within_every_bound, workload }
@@ -22,6 +24,9 @@ pub data Run {
   worst: List<Response>,  // The longest response of each task in the ranking.
 }
 
+// A lock that's been taken. It's released once its holder has run for `left` more.
+data TakenLock { holder: Size, ceiling: Size, left: Micros } where ceiling < holder
+
 // A run that's under way.
 data Processor {
   now: Micros = 0,
@@ -31,7 +36,7 @@ data Processor {
   jobs: List<Job>,
   dispatcher: Dispatcher,
   worst: List<Response>,  // Of the jobs that have finished.
-  hold_left: Micros = 0,
+  lock: TakenLock? = none,
 }
 
 spec fn Response.is_reached(self, task: Task, higher: [Task], blocking: Int) -> Bool {
@@ -60,9 +65,9 @@ pub inline fn run(ranking: [Task], blocker: Blocker?, on_slice: fn(Slice)) -> Ru
   }
 
   var processor = Processor(ranking, ranking.size)
-  processor.hold_left = wait_for(blocker)
-  processor.play(ranking, ranking.size, blocker, on_slice)
-  proof has_shown_the_worst(ranking, ranking.size, watch, blocker, processor)
+  processor.take_lock(blocker)
+  processor.play(ranking, ranking.size, on_slice)
+  proof has_shown_the_worst(ranking, ranking.size, watch, processor)
   Run { end: processor.now, worst: List.filled_by(ranking.size, at => processor.longest(at)) }
 }
 
@@ -88,12 +93,9 @@ pub fn run_each(ranking: [Task], blockers: [Blocker?]) -> Run {
     invariant own.horizon == unblocked.horizon
     invariant unblocked.can_branch(ranking, at)
     invariant if at > 0 {
-      own.is_valid(ranking, blockers[at - 1])
-        and own.is_worst_case(
-          ranking,
-          watch_from(first, ranking, blockers[at - 1]),
-          blockers[at - 1],
-        )
+      own.is_valid(ranking)
+        and own.is_worst_case(ranking, watch_from(first, ranking, blockers[at - 1]))
+        and (own.lock is none) == (blockers[at - 1] is none)
         and (blockers[at - 1]?.ceiling else 0) <= first < at
     }
 
@@ -101,15 +103,16 @@ pub fn run_each(ranking: [Task], blockers: [Blocker?]) -> Run {
     // difference to it. So the hold is played second, and all the runs share what comes before it.
     // A neighbor with the same blocker just carries the run on.
     if at == 0 or blocker != blockers[at - 1] {
-      unblocked.play(ranking, at, none, _ => {})
-      own = Processor { ..unblocked, hold_left: wait_for(blocker) }
+      unblocked.play(ranking, at, _ => {})
+      own = copy unblocked
+      own.take_lock(blocker)
       spec first = at
     }
 
     spec watch = watch_from(first, ranking, blocker)
-    prove watch.is_played(ranking, at + 1, blocker) and own.is_worst_case(ranking, watch, blocker)
-    own.play(ranking, at + 1, blocker, _ => {})
-    proof has_shown_the_worst(ranking, at + 1, watch, blocker, own)
+    prove own.may_play(at + 1, watch) and own.is_worst_case(ranking, watch)
+    own.play(ranking, at + 1, _ => {})
+    proof has_shown_the_worst(ranking, at + 1, watch, own)
     worst.push(own.longest(at))
   }
 
@@ -131,25 +134,21 @@ fn Processor.new(ranking: [Task], timed: Size) -> Processor {
   }
 }
 
+fn Processor.take_lock(edit self, blocker: Blocker?) {
+  @lock =
+    blocker.map(held => TakenLock { holder: held.holder, ceiling: held.ceiling, left: held.micros })
+}
+
 // Pauses as soon as none of the `count` highest tasks is ready. They've had their longest responses
-// by then, and the rest of the run can be far longer. This is inline so that a run with no blocker
-// pays nothing for locks in its loop.
-inline fn Processor.play(
-  edit self,
-  ranking: [Task],
-  count: Size,
-  blocker: Blocker?,
-  on_slice: fn(Slice),
-) {
-  proved require count <= ranking.size and @is_valid(ranking, blocker)
+// by then, and the rest of the run can be far longer.
+inline fn Processor.play(edit self, ranking: [Task], count: Size, on_slice: fn(Slice)) {
+  proved require count <= ranking.size and @is_valid(ranking)
   claim terminates
-  claim @is_valid(ranking, blocker)
-    and @has_paused(count)
-    and @continues(old self, ranking, count, blocker)
+  claim @is_valid(ranking) and @has_paused(count) and @continues(old self, ranking, count)
 
   while @now < @horizon {
     // Each step keeps to the worst cases that the run began with.
-    invariant @is_valid(ranking, blocker) and @continues(old self, ranking, count, blocker)
+    invariant @is_valid(ranking) and @continues(old self, ranking, count)
     decreases @horizon - @now
 
     spec earlier = self
@@ -159,10 +158,10 @@ inline fn Processor.play(
     var position = turn.position, stop = min(turn.preemption, @horizon)
 
     // While it has the lock, the holder takes the turn of any task that isn't above the ceiling.
-    if @hold_left > 0 and blocker is some(held) and turn.position >= held.ceiling {
-      position = held.holder
-      stop = min(stop, now + @hold_left)
-      @hold_left -= stop - now
+    if edit @lock is some(lock) and lock.left > 0 and turn.position >= lock.ceiling {
+      position = lock.holder
+      stop = min(stop, now + lock.left)
+      lock.left -= stop - now
     } else {
       stop = min(stop, now + @jobs[position].left)
     }
@@ -177,7 +176,7 @@ inline fn Processor.play(
       job = Job { period_start: job.period_start + task.period, left: task.execution }
     }
 
-    proof step_continues(ranking, count, blocker, earlier, self, position)
+    proof step_continues(ranking, count, earlier, self, position)
   }
 }
 

@@ -8,32 +8,38 @@ spec fn watch_from(first: Int, ranking: [Task], blocker: Blocker?) -> Watch {
   Watch { first, end: blocker?.holder else ranking.size, blocking: blocker?.micros else 0 }
 }
 
-// Playing the `count` highest tasks with this blocker keeps to the watched positions' worst case.
-spec fn Watch.is_played(self, ranking: [Task], count: Int, blocker: Blocker?) -> Bool {
-  @is_within(ranking)
-    and if blocker is some(held) {
-      @blocking == held.micros and held.ceiling <= @first and @end <= held.holder
-    } else {
-      @blocking == 0 or count <= @first
-    }
+// Playing the `count` highest tasks lets no watched task run ahead of a lock that's yet to be
+// taken.
+spec fn Processor.may_play(self, count: Int, watch: Watch) -> Bool {
+  @lock is not none or watch.blocking == 0 or count <= watch.first
 }
 
-spec fn Processor.is_valid(self, ranking: [Task], blocker: Blocker?) -> Bool {
+spec fn Processor.is_valid(self, ranking: [Task]) -> Bool {
   are_valid(ranking, @jobs, @now)
     and @worst.size == ranking.size
     and @dispatcher.is_true_of(@jobs)
-    and if blocker is some(held) and @hold_left > 0 {
-      held.holder < ranking.size
-        and @hold_left <= min(held.micros, @jobs[held.holder].left)
-        and @jobs[held.holder].period_start <= 0
+    and if @lock is some(lock) and lock.left > 0 {
+      lock.holder < ranking.size
+        and lock.left <= @jobs[lock.holder].left
+        and @jobs[lock.holder].period_start <= 0
     } else {
       true
     }
 }
 
-// With no blocker yet, all of the blocking is still to come.
-spec fn Processor.blocking_left(self, watch: Watch, blocker: Blocker?) -> Int {
-  if blocker is none { watch.blocking } else { @hold_left }
+// A lock that's been taken blocks all of the watched tasks, for no longer than their blocking.
+spec fn Processor.suits(self, ranking: [Task], watch: Watch) -> Bool {
+  watch.is_within(ranking)
+    and if @lock is some(lock) {
+      lock.ceiling <= watch.first and watch.end <= lock.holder and lock.left <= watch.blocking
+    } else {
+      true
+    }
+}
+
+// Until the lock is taken, all of the blocking is still to come.
+spec fn Processor.blocking_left(self, watch: Watch) -> Int {
+  if @lock is some(lock) { lock.left } else { watch.blocking }
 }
 
 // Each watched task is still on its first job, or has shown its worst case. No job of theirs is
@@ -54,36 +60,32 @@ spec fn is_worst_so_far(
     }
 }
 
-spec fn Processor.is_worst_case(self, ranking: [Task], watch: Watch, blocker: Blocker?) -> Bool {
-  is_worst_so_far(ranking, watch, @jobs, @blocking_left(watch, blocker), @worst, @now)
+spec fn Processor.is_worst_case(self, ranking: [Task], watch: Watch) -> Bool {
+  @suits(ranking, watch)
+    and is_worst_so_far(ranking, watch, @jobs, @blocking_left(watch), @worst, @now)
 }
 
 // Only the `count` highest tasks have run, and any worst case of the others can carry on from here.
 spec fn Processor.can_branch(self, ranking: [Task], count: Int) -> Bool {
   0 <= count
-    and @is_valid(ranking, none)
+    and @lock is none
+    and @is_valid(ranking)
     and (every at in count..ranking.size {
       @jobs[at].left == ranking[at].execution and @jobs[at].period_start <= 0
     })
     and every watch: Watch {
-      if watch.is_within(ranking) and count <= watch.first { @is_worst_case(ranking, watch, none) }
+      if watch.is_within(ranking) and count <= watch.first { @is_worst_case(ranking, watch) }
     }
 }
 
-spec fn Processor.continues(
-  self,
-  earlier: Processor,
-  ranking: [Task],
-  count: Size,
-  blocker: Blocker?,
-) -> Bool {
+spec fn Processor.continues(self, earlier: Processor, ranking: [Task], count: Size) -> Bool {
   @horizon == earlier.horizon
     and @jobs.size == earlier.jobs.size
-    and (blocker is not none or every at in count..@jobs.size { @jobs[at] == earlier.jobs[at] })
+    and (@lock is none) == (earlier.lock is none)
+    and (@lock is not none or every at in count..@jobs.size { @jobs[at] == earlier.jobs[at] })
     and every watch: Watch {
-      if watch.is_played(ranking, count, blocker)
-          and earlier.is_worst_case(ranking, watch, blocker) {
-        @is_worst_case(ranking, watch, blocker)
+      if earlier.may_play(count, watch) and earlier.is_worst_case(ranking, watch) {
+        @is_worst_case(ranking, watch)
       }
     }
 }
@@ -94,10 +96,13 @@ spec fn Processor.has_paused(self, count: Int) -> Bool {
 }
 
 proof fn can_branch_at_the_start(ranking: [Task], start: Processor) {
-  require start.is_valid(ranking, none), start.now == 0, are_first_jobs(ranking, start.jobs)
+  require start.is_valid(ranking),
+    start.now == 0,
+    start.lock is none,
+    are_first_jobs(ranking, start.jobs)
   require every response in start.worst { response.micros == 0 }
   claim every watch: Watch {
-    if watch.is_within(ranking) { start.is_worst_case(ranking, watch, none) }
+    if watch.is_within(ranking) { start.is_worst_case(ranking, watch) }
   } by {
     all_start_waiting(ranking, watch, start.jobs, start.worst)
     all_start_on_track(ranking, watch, start.jobs)
@@ -108,14 +113,13 @@ proof fn can_branch_at_the_start(ranking: [Task], start: Processor) {
 proof fn step_continues(
   ranking: [Task],
   count: Size,
-  blocker: Blocker?,
   earlier: Processor,
   later: Processor,
   position: Size,
 ) {
   spec micros = later.now - earlier.now
 
-  require earlier.is_valid(ranking, blocker), are_valid(ranking, later.jobs, later.now)
+  require earlier.is_valid(ranking), are_valid(ranking, later.jobs, later.now)
   require position < ranking.size, later.worst.size == ranking.size
   require earlier.jobs[position].period_start <= earlier.now
   require has_run(ranking[position], earlier.jobs[position], later.jobs[position], micros)
@@ -123,11 +127,15 @@ proof fn step_continues(
     at == position or (later.jobs[at] == earlier.jobs[at] and later.worst[at] == earlier.worst[at])
   }
 
-  require if blocker is some(held) and earlier.hold_left > 0 and position >= held.ceiling {
-    position == held.holder and later.hold_left == earlier.hold_left - micros
+  require if earlier.lock is some(lock) and lock.left > 0 and position >= lock.ceiling {
+    position == lock.holder
+      and later.lock is some(rest)
+      and rest.holder == lock.holder
+      and rest.ceiling == lock.ceiling
+      and rest.left == lock.left - micros
   } else {
     position < count
-      and later.hold_left == earlier.hold_left
+      and later.lock == earlier.lock
       and every at in 0..position { later.now <= earlier.jobs[at].period_start }
   }
 
@@ -140,15 +148,15 @@ proof fn step_continues(
   }
 
   claim every watch: Watch {
-    if watch.is_played(ranking, count, blocker) and earlier.is_worst_case(ranking, watch, blocker) {
-      later.is_worst_case(ranking, watch, blocker)
+    if earlier.may_play(count, watch) and earlier.is_worst_case(ranking, watch) {
+      later.is_worst_case(ranking, watch)
     }
   } by {
     step = Step {
       earlier: earlier.jobs,
       later: later.jobs,
-      earlier_hold: earlier.blocking_left(watch, blocker),
-      later_hold: later.blocking_left(watch, blocker),
+      earlier_hold: earlier.blocking_left(watch),
+      later_hold: later.blocking_left(watch),
       position,
       from: earlier.now,
       to: later.now,
@@ -161,14 +169,8 @@ proof fn step_continues(
 }
 
 // Whichever is longest, of a task's finished jobs and its unfinished one, is its worst case.
-proof fn has_shown_the_worst(
-  ranking: [Task],
-  count: Size,
-  watch: Watch,
-  blocker: Blocker?,
-  paused: Processor,
-) {
-  require paused.is_valid(ranking, blocker), paused.is_worst_case(ranking, watch, blocker)
+proof fn has_shown_the_worst(ranking: [Task], count: Size, watch: Watch, paused: Processor) {
+  require paused.is_valid(ranking), paused.is_worst_case(ranking, watch)
   require watch.is_within(ranking), paused.has_paused(count)
   require every at in 0..count { ranking[at].deadline <= paused.horizon }
   claim every at in watch.first..min(watch.end, count) {
@@ -181,5 +183,5 @@ proof fn has_shown_the_worst(
     }
   }
 
-  respond_in_time(ranking, watch, paused.jobs, paused.blocking_left(watch, blocker), paused.now)
+  respond_in_time(ranking, watch, paused.jobs, paused.blocking_left(watch), paused.now)
 }
