@@ -11,7 +11,8 @@ import ./dispatch { Dispatcher, Job }
 import ./locks { Blocker, can_all_block, wait_for }
 import ./model { Micros, PositiveMicros, Task, is_in_time, is_within_every_bound, workload }
 
-part proofs/simulation, proofs/first_jobs, proofs/processor
+// The first of these says how the proof fits together.
+part proofs/processor, proofs/on_track, proofs/first_jobs
 
 // A stretch of time in which one job ran.
 pub data Slice { position: Size, from: Int, to: Int, due: Int }
@@ -65,7 +66,9 @@ pub inline fn run(ranking: [Task], blocker: Blocker?, on_slice: fn(Slice)) -> Ru
   }
 
   var processor = Processor(ranking, ranking.size)
+  spec start = processor
   processor.take_lock(blocker)
+  proof taking_the_lock_continues(ranking, watch, start, processor)
   processor.play(ranking, ranking.size, on_slice)
   proof has_shown_the_worst(ranking, ranking.size, watch, processor)
   Run { end: processor.now, worst: List.filled_by(ranking.size, at => processor.longest(at)) }
@@ -107,6 +110,7 @@ pub fn run_each(ranking: [Task], blockers: [Blocker?]) -> Run {
       own = copy unblocked
       own.take_lock(blocker)
       spec first = at
+      proof taking_the_lock_continues(ranking, watch_from(at, ranking, blocker), unblocked, own)
     }
 
     spec watch = watch_from(first, ranking, blocker)
@@ -176,7 +180,7 @@ inline fn Processor.play(edit self, ranking: [Task], count: Size, on_slice: fn(S
       job = Job { period_start: job.period_start + task.period, left: task.execution }
     }
 
-    proof step_continues(ranking, count, earlier, self, position)
+    proof step_continues(ranking, Step { earlier, later: self, position })
   }
 }
 
