@@ -66,9 +66,7 @@ pub inline fn run(ranking: [Task], blocker: Blocker?, on_slice: fn(Slice)) -> Ru
   }
 
   var processor = Processor(ranking, ranking.size)
-  spec start = processor
   processor.take_lock(blocker)
-  proof taking_the_lock_continues(ranking, watch, start, processor)
   processor.play(ranking, ranking.size, on_slice)
   proof has_shown_the_worst(ranking, ranking.size, watch, processor)
   Run { end: processor.now, worst: List.filled_by(ranking.size, at => processor.longest(at)) }

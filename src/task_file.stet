@@ -141,6 +141,8 @@ fn read_rows(take reader: csv.Reader) -> Rows {
   while (reader.next() catch e { fail Problem.not_csv(e) }) {
     invariant have_distinct_names(tasks)
       and every task in tasks { names.has(appearance(task.name)) }
+
+    // The check on spellings only sees the locks that are listed here.
     invariant has_every_lock(lines_using, tasks)
 
     task = read_task(reader)

@@ -60,6 +60,7 @@ proof fn waits_or_finishes(ranking: [Task], watch: Watch, step: Step, at: Int) {
     step_shrinks_backlog(ranking, step, at, until)
   }
 
+  // The task only runs when no higher work is ready.
   if at == step.position { no_backlog(ranking, earlier.jobs, at, later.now) }
 }
 

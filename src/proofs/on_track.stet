@@ -89,7 +89,6 @@ proof fn all_stay_on_track(ranking: [Task], watch: Watch, step: Step) {
       }
     }
   } by {
-    prove step.earlier.is_on_track(ranking, watch, at, bound)
     prove every until: Int {
       if step.earlier.catches_up(ranking, watch, at, bound, until) {
         step.later.is_on_track(ranking, watch, at, bound)
