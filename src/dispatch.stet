@@ -3,25 +3,24 @@
 import ./model { Micros }
 
 // A task's oldest unfinished job. From time 0 on, it's ready once its period has started.
-pub data Job { period_start: Int, left: Int }
+pub data Job { period_start: Int, left: Micros }
 
-// The job at `position` is the highest that's ready, and no higher one is before `preemption`.
+// No job above `position` is ready before `preemption`.
 pub data Turn { position: Size, preemption: Int }
 
+const from_the_top = Turn { position: 0, preemption: Int.max_value() }
 const group_size = 16
 
 pub type Dispatcher {
-  // No job above `position` is ready before `preemption`.
-  position: Size = 0,
-  preemption: Int = Int.max_value(),
+  last: Turn = from_the_top,
   // For each full group of neighbors, a time before which none of them is ready.
   idle_until: List<Int>,
 }
 
 pub spec fn Dispatcher.is_true_of(self, jobs: [Job]) -> Bool {
-  @position <= jobs.size
+  @last.position <= jobs.size
     and @idle_until.size == jobs.size / group_size
-    and (every at in 0..@position { @preemption <= jobs[at].period_start })
+    and (every at in 0..@last.position { @last.preemption <= jobs[at].period_start })
     and every at in 0..@idle_until.size * group_size {
       @idle_until[at / group_size] <= jobs[at].period_start
     }
@@ -33,7 +32,7 @@ pub fn Dispatcher.new(jobs: [Job]) -> Dispatcher {
   Dispatcher { idle_until: List.filled(jobs.size / group_size, Int.min_value()) }
 }
 
-// The position is the number of jobs if none is ready.
+// The turn of the highest job that's ready. Its position is the number of jobs if none is.
 pub inline fn Dispatcher.next_turn(edit self, jobs: [Job], now: Micros) -> Turn {
   proved require @is_true_of(jobs)
   claim terminates
@@ -42,28 +41,26 @@ pub inline fn Dispatcher.next_turn(edit self, jobs: [Job], now: Micros) -> Turn 
     or (result.position < jobs.size and jobs[result.position].period_start <= now)
   claim every at in 0..result.position { result.preemption <= jobs[at].period_start }
 
-  if now >= @preemption {
-    @position = 0
-    @preemption = Int.max_value()
-  }
+  // The search carries on from the last turn, unless a higher job may have become ready.
+  var turn = if now < @last.preemption { @last } else { from_the_top }
+  while turn.position < jobs.size and jobs[turn.position].period_start > now {
+    decreases jobs.size - turn.position
 
-  while @position < jobs.size and jobs[@position].period_start > now {
-    decreases jobs.size - @position
-
-    group = @position / group_size
+    group = turn.position / group_size
     if group < @idle_until.size and @idle_until[group] > now {
-      @preemption = min(@preemption, @idle_until[group])
-      @position = (group + 1) * group_size
+      turn.preemption = min(turn.preemption, @idle_until[group])
+      turn.position = (group + 1) * group_size
     } else {
-      @preemption = min(@preemption, jobs[@position].period_start)
-      @position += 1
-      if @position % group_size == 0 {
-        @idle_until[group] = earliest_start(jobs[@position - group_size..@position])
+      turn.preemption = min(turn.preemption, jobs[turn.position].period_start)
+      turn.position += 1
+      if turn.position % group_size == 0 {
+        @idle_until[group] = earliest_start(jobs[turn.position - group_size..turn.position])
       }
     }
   }
 
-  Turn { position: @position, preemption: @preemption }
+  @last = turn
+  turn
 }
 
 fn earliest_start(jobs: [Job]) -> Int {

@@ -142,7 +142,7 @@ fn Processor.take_lock(edit self, blocker: Blocker?) {
 }
 
 // Pauses as soon as none of the `count` highest tasks is ready. They've had their longest responses
-// by then, and the rest of the run can be far longer.
+// by then, and the rest of the run can be far longer. This is inline for speed.
 inline fn Processor.play(edit self, ranking: [Task], count: Size, on_slice: fn(Slice)) {
   proved require count <= ranking.size and @is_valid(ranking)
   claim terminates
@@ -157,21 +157,21 @@ inline fn Processor.play(edit self, ranking: [Task], count: Size, on_slice: fn(S
     now = @now
     turn = @dispatcher.next_turn(@jobs, now)
     if turn.position >= count { break }
-    var position = turn.position, stop = min(turn.preemption, @horizon)
+    var position = turn.position, micros = min(turn.preemption, @horizon) - now
 
     // While it has the lock, the holder takes the turn of any task that isn't above the ceiling.
     if edit @lock is some(lock) and lock.left > 0 and turn.position >= lock.ceiling {
       position = lock.holder
-      stop = min(stop, now + lock.left)
-      lock.left -= stop - now
-    } else {
-      stop = min(stop, now + @jobs[position].left)
+      micros = min(micros, lock.left)
+      lock.left -= micros
     }
 
     task = ranking[position]
     edit job = @jobs[position]
+    micros = min(micros, job.left)
+    stop = now + micros
     on_slice(Slice { position, from: now, to: stop, due: job.period_start + task.deadline })
-    job.left -= stop - now
+    job.left -= micros
     @now = stop
     if job.left == 0 {
       @worst[position].keep_longer(Response.of(job, stop))
