@@ -49,7 +49,8 @@
   deadline is a miss, and not a mistake in the file.
 - The new ranking and the closest have every task in order of deadline minus jitter, shortest first.
   So a set that the old ranking passes may still be reordered, for a larger margin.
-- Tasks that tie keep the file's order in the old ranking, and the old ranking's order in the others.
+- Tasks that tie keep the file's order in the old ranking, and the old ranking's order in the
+  others.
 - A task that's waiting is let in between two holds that are apart, so only one of them blocks it.
 
 ### The report
